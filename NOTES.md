@@ -1,0 +1,23 @@
+# Notes
+
+## Open questions
+- **Should a fact that's reported late count?** It does: what matters is when it happened, since
+  reports are most likely to be late after an outage. So that a late report can never take a gift
+  away, a condition can only ask that something *did* happen by the date. "Was still below level 10"
+  and "has never been banned" can't be asked.
+- **Who gets a mailing with no conditions?** Every player with a fact dated on or before its date,
+  so an account that's made after an outage gets no compensation for it.
+- **Does a recall take back a claim that isn't confirmed yet?** No. The game may have granted the
+  items already, so the claim is still repeated, and can still be confirmed.
+- **What if an unconfirmed claim no longer fits the inventory?** It's repeated unchanged, and holds
+  up the player's other gifts until the game has found room and confirmed it.
+
+## Rules that must always hold
+1. A player never claims more of an item than the mailing granted.
+2. An unconfirmed claim is repeated with the same identifier and contents.
+3. Eligibility depends on the mailing's stated date, whenever the player logs in.
+4. A new claim fits the player's free slots and stack sizes, and what doesn't fit stays in the
+   mailbox.
+5. After a recall nobody can claim any more of the gift, and nobody loses what they had claimed.
+6. Only staff post and recall mailings, and only game servers report facts and collect gifts.
+7. Whatever the server has acknowledged survives a crash.
