@@ -1,0 +1,39 @@
+// Handles one connection: it reads each line, parses it, and sends the reply.
+import net
+import server/listener
+import ./commands
+import ./protocol { error_reply }
+
+const max_line_size = 1 << 20
+
+pub const options: listener.Options = listener.Options {
+  idle_timeout: 5m,
+  request_read_timeout: 30s,
+  shutdown_timeout: 4s,
+  files_per_connection: 0,
+}
+
+pub fn handle_connection(edit connection: listener.Connection) {
+  loop {
+    connection.mark_idle()  // A shutdown doesn't wait for a connection that is between requests.
+    line = connection.read_line(max_line_size)
+
+    // A bad line closes the connection, since the client may be speaking some other protocol.
+    request = protocol.parse(line) catch e {
+      return connection.send(error_reply("bad_request", "{e}").line())
+    }
+
+    connection.send(commands.respond(request).line())
+  }
+}
+
+// The listener calls this whenever a connection ends, unless handle_connection returned normally.
+pub fn send_goodbye(socket: net.Conn, reason: listener.EndReason) {
+  reply = match reason {
+    :full => error_reply("busy", "the server has no room for this connection")
+    :too_long => error_reply("too_long", "the line is too long")
+    :draining | :idle | :stopped(_) | :closed | :aborted => return
+  }
+
+  _ = Net.write(socket, reply.line())
+}

@@ -1,0 +1,39 @@
+#!/bin/bash
+# Talks to the built server over real sockets, kills it, and checks what it remembers.
+# The test runner sets PROGRAM and PORT.
+set -e
+trap 'kill "$pid" 2> /dev/null || true' EXIT
+
+connect() { exec 3<> "/dev/tcp/127.0.0.1/$PORT"; }
+
+start_server() {
+  "$PROGRAM" --listen "127.0.0.1:$PORT" &
+  pid=$!
+  for _ in $(seq 300); do
+    (connect) 2> /dev/null && break
+    sleep 0.1
+  done
+}
+
+# Sends the request $1, and exits with an error unless the reply matches the pattern $2.
+expect_reply() {
+  printf '%s\n' "$1" >&3
+  read -r -t 20 reply <&3 || reply='no reply'
+  [[ $reply == $2 ]] || { echo "$1 gave $reply"; exit 1; }
+}
+
+ok='{"reply":"ok"}'
+gift='{"op":"post","id":"gift","subject":"Sorry","items":{"potion":25}}'
+
+start_server
+connect
+expect_reply "$gift" "$ok"
+
+kill -9 "$pid"
+wait "$pid" 2> /dev/null || true
+start_server
+connect
+expect_reply "${gift/25/26}" '*"id_in_use"*'
+
+kill "$pid"
+wait "$pid" || { echo "it didn't exit cleanly on SIGTERM"; exit 1; }
