@@ -1,12 +1,13 @@
 // Carries out each request. A write returns once it's on disk, and a read sees only what's on disk.
 import error
 import server/rules
+import ./access { Caller }
 import ./protocol { error_reply, Reply, Request }
 import ./refusal { Refusal }
 import ./state { database }
 
-pub fn respond(request: Request) -> Reply {
-  run(request) catch e {
+pub fn respond(caller: Caller, request: Request) -> Reply {
+  run(caller, request) catch e {
     match e {
       Refusal(refusal) => error_reply(refusal.name, refusal.message)
       error.Error(failure) => {
@@ -17,10 +18,13 @@ pub fn respond(request: Request) -> Reply {
   }
 }
 
-fn run(request: Request) -> Reply {
+fn run(caller: Caller, request: Request) -> Reply {
+  if not caller.role.may_send(request) { fail Refusal.forbidden }
+
   match request {
     :post(mailing) => {
       database.change(rules.no_caller(), (state, _) => state.post(mailing))
+      Log.line("{caller.name} posted {mailing.id}")
       :ok
     }
   }

@@ -1,4 +1,4 @@
-// mailboxes --listen HOST:PORT
+// STAFF_TOKENS=NAME:TOKEN,… GAME_TOKENS=NAME:TOKEN,… mailboxes --listen HOST:PORT
 //
 // A server of reward mailboxes for a game's players. README.md describes its protocol.
 import cli
@@ -7,6 +7,7 @@ import system
 import tasks
 import server/listener
 import server/saved_state
+import ./access { Tokens }
 import ./state { database }
 import ./talk
 
@@ -14,13 +15,13 @@ data Options is cli.Cli {
   listen: net.Address,  // where staff and game servers connect
 }
 
-fn serve(address: net.Address) {
+fn serve(address: net.Address, tokens: Tokens) {
   has_listened = listener.serve(
     address.host,
     address.port,
     talk.options,
     port => Console.line("listening on {address.line_with_port(port)}"),
-    connection => talk.handle_connection(edit connection),
+    connection => talk.handle_connection(edit connection, tokens),
     talk.send_goodbye,
   )
   if not has_listened { tasks.quit(1) }
@@ -31,5 +32,8 @@ fn serve(address: net.Address) {
 fn main() {
   system.private_file_modes()  // so that this machine's other users can't read what it saves
   options = cli.read<Options>("mailboxes")
-  with saved_state.Store = database.open() { database.upkeep().run(() => serve(options.listen)) }
+  tokens = Tokens.from_env()
+  with saved_state.Store = database.open() {
+    database.upkeep().run(() => serve(options.listen, tokens))
+  }
 }

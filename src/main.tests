@@ -1,13 +1,48 @@
 // These tests run the real main on a simulated network, disk and clock.
 import json
-import server/scenarios { power_loss, start, write_bytes }
+import server/scenarios { close, power_loss, start, write_bytes }
 
 with scenarios
 
 const ok = `{"reply":"ok"}`
 
+const staff_token = "staff-0123456789abcdef"
+const game_token = "game-0123456789abcdef"
+
+// Starts the server, with the connections "staff" and "game" signed in.
 fn with_server(scenario: fn()) {
-  scenarios.run(main, settings: ["--listen", "127.0.0.1:8090"], scenario)
+  settings: List<Str> = [
+    "--listen",
+    "127.0.0.1:8090",
+    "STAFF_TOKENS=sam:staff-0123456789abcdef",
+    "GAME_TOKENS=eu1:game-0123456789abcdef",
+  ]
+
+  scenarios.run(main, settings: settings, () => {
+    connect()
+    scenario()
+  })
+}
+
+fn hello(token: Str) -> Text { `{"op":"hello","token":"TOKEN"}`.replace("TOKEN", token) }
+
+fn sign_in(connection: Str, token: Str) { expect send(connection, hello(token)) == ok }
+
+fn connect() {
+  sign_in("staff", staff_token)
+  sign_in("game", game_token)
+}
+
+fn reconnect() {
+  close("staff")
+  close("game")
+  connect()
+}
+
+fn lose_power() {
+  power_loss()
+  start([])
+  reconnect()
 }
 
 // Sends a request on the named connection, which stays open. Returns the reply, which is empty if
@@ -25,11 +60,10 @@ const gift = `{"op":"post","id":"gift","subject":"Sorry","items":{"potion":25,"s
 
 test "a mailing can be posted again, but never changed, even after a power failure" {
   with_server(() => {
-    expect send("before", gift) == ok
-    power_loss()
-    start([])
-    expect error_code(send("after", gift.replace("25", "26"))) == "id_in_use"
-    expect send("after", gift) == ok
+    expect send("staff", gift) == ok
+    lose_power()
+    expect error_code(send("staff", gift.replace("25", "26"))) == "id_in_use"
+    expect send("staff", gift) == ok
   })
 }
 
@@ -45,9 +79,29 @@ test "a malformed request closes the connection, and the lines after it aren't r
     gift.replace(`"subject"`, `"bdoy":"","subject"`),
   )
   with_server(() => {
-    reply = write_bytes("stranger", "{bad_line}\n{gift}\n", 1s)
+    reply = write_bytes("staff", "{bad_line}\n{gift}\n", 1s)
     expect error_code(reply.bytes().utf8_lossy()) == "bad_request"
     expect reply.is_closed()
+    reconnect()
+    expect send("staff", gift.replace("25", "26")) == ok
+  })
+}
+
+// ## Access
+
+test "a connection that doesn't begin with a valid token is closed, and runs nothing" {
+  first_line = each(gift, hello(""), hello("sam"), hello("{staff_token}0"))
+  with_server(() => {
+    reply = write_bytes("stranger", "{first_line}\n{gift}\n", 1s)
+    expect error_code(reply.bytes().utf8_lossy()) == "unauthorized"
+    expect reply.is_closed()
+    expect send("staff", gift.replace("25", "26")) == ok
+  })
+}
+
+test "a game server can't post" {
+  with_server(() => {
+    expect error_code(send("game", gift)) == "forbidden"
     expect send("staff", gift.replace("25", "26")) == ok
   })
 }

@@ -2,6 +2,18 @@
 import json { Json }
 import ./mailings { Mailing }
 
+// A connection's first line.
+type Greeting = hello(Credentials)
+Greeting is Json { tag = :member("op") }
+
+data Credentials { token: Text }
+
+// Returns the token, or none if the line isn't a greeting.
+pub fn parse_greeting(line: [u8]) -> Text? {
+  :hello(credentials) = json.decode_strict<Greeting>(line) catch _ { return none }
+  credentials.token
+}
+
 pub type Request = post(Mailing)
 pub Request is Json { tag = :member("op") }
 

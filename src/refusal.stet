@@ -1,4 +1,5 @@
 // Why a request was refused. The client gets the case's name and its message.
 pub table Refusal | message: Str {
+  forbidden       | "this token can't send that request"
   id_in_use       | "a different mailing has this id"
 }

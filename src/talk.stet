@@ -1,9 +1,12 @@
 // Handles one connection: it reads each line, parses it, and sends the reply.
 import net
+import server/auth_throttle
 import server/listener
+import ./access { Caller, Tokens }
 import ./commands
-import ./protocol { error_reply }
+import ./protocol { error_reply, Reply }
 
+const max_greeting_size = 1_024
 const max_line_size = 1 << 20
 
 pub const options: listener.Options = listener.Options {
@@ -13,7 +16,16 @@ pub const options: listener.Options = listener.Options {
   files_per_connection: 0,
 }
 
-pub fn handle_connection(edit connection: listener.Connection) {
+pub fn handle_connection(edit connection: listener.Connection, tokens: Tokens) {
+  connection.mark_idle()
+  caller = match sign_in(edit connection, tokens) {
+    :valid(known) => known
+    :invalid =>
+      return connection.send(error_reply("unauthorized", "begin with a valid token").line())
+    :try_later => return connection.send(error_reply("busy", "too many wrong tokens").line())
+  }
+
+  connection.send(Reply.ok.line())
   loop {
     connection.mark_idle()  // A shutdown doesn't wait for a connection that is between requests.
     line = connection.read_line(max_line_size)
@@ -23,8 +35,13 @@ pub fn handle_connection(edit connection: listener.Connection) {
       return connection.send(error_reply("bad_request", "{e}").line())
     }
 
-    connection.send(commands.respond(request).line())
+    connection.send(commands.respond(caller, request).line())
   }
+}
+
+fn sign_in(edit connection: listener.Connection, tokens: Tokens) -> auth_throttle.Outcome<Caller> {
+  token = protocol.parse_greeting(connection.read_line(max_greeting_size)) else return :invalid
+  tokens.identify(connection.socket, token)
 }
 
 // The listener calls this whenever a connection ends, unless handle_connection returned normally.

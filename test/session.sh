@@ -4,6 +4,8 @@
 set -e
 trap 'kill "$pid" 2> /dev/null || true' EXIT
 
+export STAFF_TOKENS=sam:staff-0123456789abcdef GAME_TOKENS=eu1:game-0123456789abcdef
+
 connect() { exec 3<> "/dev/tcp/127.0.0.1/$PORT"; }
 
 start_server() {
@@ -25,14 +27,24 @@ expect_reply() {
 ok='{"reply":"ok"}'
 gift='{"op":"post","id":"gift","subject":"Sorry","items":{"potion":25}}'
 
+# Opens a connection with the token of the pair $1.
+sign_in() {
+  connect
+  expect_reply '{"op":"hello","token":"'"${1#*:}"'"}' "$ok"
+}
+
+code=0
+GAME_TOKENS=$STAFF_TOKENS timeout 20 "$PROGRAM" --listen "127.0.0.1:$PORT" || code=$?
+[ $code = 2 ] || { echo "with one token for both roles, it exited with $code"; exit 1; }
+
 start_server
-connect
+sign_in "$STAFF_TOKENS"
 expect_reply "$gift" "$ok"
 
 kill -9 "$pid"
 wait "$pid" 2> /dev/null || true
 start_server
-connect
+sign_in "$STAFF_TOKENS"
 expect_reply "${gift/25/26}" '*"id_in_use"*'
 
 kill "$pid"
