@@ -27,5 +27,12 @@ fn run(caller: Caller, request: Request) -> Reply {
       Log.line("{caller.name} posted {mailing.id}")
       :ok
     }
+    :record(batch) => {
+      database.change(rules.no_caller(), (state, _) => {
+        for report in batch.facts { state.record(report) }
+      })
+
+      :ok
+    }
   }
 }

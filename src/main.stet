@@ -7,6 +7,7 @@ import system
 import tasks
 import server/listener
 import server/saved_state
+import server/saved_state_disk
 import ./access { Tokens }
 import ./state { database }
 import ./talk
@@ -33,7 +34,7 @@ fn main() {
   system.private_file_modes()  // so that this machine's other users can't read what it saves
   options = cli.read<Options>("mailboxes")
   tokens = Tokens.from_env()
-  with saved_state.Store = database.open() {
+  with saved_state.Store = saved_state_disk.open(database) {
     database.upkeep().run(() => serve(options.listen, tokens))
   }
 }

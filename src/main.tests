@@ -56,6 +56,12 @@ fn error_code(reply: Str) -> Text? {
   try parsed.at("code").as_text()
 }
 
+// Returns a request that records one fact.
+fn record(player: Str, stat: Str, value: Int, at: Str) -> Text {
+  fact = json.object().put("player", player).put("stat", stat).put("value", value).put("at", at)
+  `{"op":"record","facts":[FACT]}`.replace("FACT", fact.finish())
+}
+
 const gift = `{"op":"post","id":"gift","subject":"Sorry","items":{"potion":25,"sword":1}}`
 
 test "a mailing can be posted again, but never changed, even after a power failure" {
@@ -103,5 +109,13 @@ test "a game server can't post" {
   with_server(() => {
     expect error_code(send("game", gift)) == "forbidden"
     expect send("staff", gift.replace("25", "26")) == ok
+  })
+}
+
+test "only a game server can record facts" {
+  with_server(() => {
+    request = record("ann", "level", 30, "2020-01-01T00:00:00Z")
+    expect error_code(send("staff", request)) == "forbidden"
+    expect send("game", request) == ok
   })
 }

@@ -1,5 +1,6 @@
 // The requests and replies, each of which is one line of JSON. README.md describes them.
 import json { Json }
+import ./history { Report }
 import ./mailings { Mailing }
 
 // A connection's first line.
@@ -14,8 +15,12 @@ pub fn parse_greeting(line: [u8]) -> Text? {
   credentials.token
 }
 
-pub type Request = post(Mailing)
+pub type Request = post(Mailing) | record(Batch)
 pub Request is Json { tag = :member("op") }
+
+type Reports = List<Report> where it.size <= 1_000, "must have at most 1000 facts"
+
+pub data Batch { facts: Reports }
 
 pub type Reply = ok | error(Problem)
 pub Reply is Json { tag = :member("reply") }

@@ -2,4 +2,5 @@
 pub table Refusal | message: Str {
   forbidden       | "this token can't send that request"
   id_in_use       | "a different mailing has this id"
+  history_full    | "one of these players has as many facts as the server keeps"
 }

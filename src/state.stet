@@ -1,13 +1,25 @@
 // The stored data, and every change that can be made to it.
 import server/saved_state
 import server/store
+import ./history { Fact, Report }
 import ./mailings { Mailing }
-import ./names { MailingId }
+import ./names { MailingId, PlayerId, Stat }
 import ./refusal { Refusal }
+
+// A login reads all of a player's facts. This allows 27 a day for ten years.
+const max_facts_per_player = 100_000
+
+// The whole of a fact is its key, so that reporting it twice stores it once.
+type FactKey = (PlayerId, Stat, Moment, Int)
+data Reported {}
 
 data Posted { mailing: Mailing }
 
-pub type State { mailings: store.Table<MailingId, Posted> = store.Table() }
+// The tables that grow with the number of players are on disk.
+pub type State {
+  mailings: store.Table<MailingId, Posted> = store.Table(),
+  facts: store.Table<FactKey, Reported, store.OnDisk> = store.Table(),
+}
 
 pub State is store.Tables
 
@@ -27,4 +39,17 @@ pub fn State.post(edit self, mailing: Mailing) {
   }
 
   @mailings.insert(mailing.id, Posted { mailing })
+}
+
+// ## Histories
+
+pub fn State.record(edit self, report: Report, max_facts: Size = max_facts_per_player) {
+  key: FactKey = (report.player, report.stat, report.at, report.value)
+  if @facts.has(key) { return }
+  if @facts.count_under(report.player) >= max_facts { fail Refusal.history_full }
+  @facts.insert(key, Reported {})
+}
+
+pub fn State.history_of(self, player: PlayerId) -> List<Fact> {
+  @facts.all().under(player).keys().map(((_, stat, at, value)) => Fact { stat, value, at })
 }

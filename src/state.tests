@@ -1,0 +1,27 @@
+fn level(player: PlayerId, value: Int, seconds: u32) -> Report {
+  Report { player, stat: "level", value, at: Moment.from_seconds(seconds) }
+}
+
+test "a history has each of that player's facts once, and nobody else's" {
+  var state = State {}
+  for report in [
+    level("ann", 2, 20),
+    level("anna", 9, 5),
+    level("ann", 1, 10),
+    level("ann", 2, 20),
+  ] {
+    state.record(report)
+  }
+
+  expect state.history_of("ann").map(fact => (fact.value, fact.at.seconds())) == [(1, 10), (2, 20)]
+  expect state.history_of("an").is_empty()
+}
+
+test "a full history takes repeats, but no new facts" {
+  var state = State {}
+  for value in 0..3 { state.record(level("ann", value, 0), max_facts: 3) }
+
+  expect state.record(level("ann", 3, 0), max_facts: 3) fails Refusal.history_full
+  state.record(level("ann", 2, 0), max_facts: 3)
+  state.record(level("bo", 3, 0), max_facts: 3)
+}
