@@ -1,6 +1,7 @@
 // Carries out each request. A write returns once it's on disk, and a read sees only what's on disk.
 import error
 import server/rules
+import server/store
 import ./access { Caller }
 import ./protocol { error_reply, Reply, Request }
 import ./refusal { Refusal }
@@ -33,6 +34,12 @@ fn run(caller: Caller, request: Request) -> Reply {
       })
 
       :ok
+    }
+    :login(login) => {
+      now = Clock.now()
+      :mailbox(
+        store.read_state(database.state(), state => state.mailbox(login.player, login.after, now))
+      )
     }
   }
 }

@@ -1,13 +1,36 @@
 // A mailing is stored once, however many players it's for.
 import json { Json }
 import ./items { Items }
-import ./names { MailingId }
-
-const max_attachments = 64
+import ./names { MailingId, Stat }
 
 type Subject = Text where 1 <= it.size <= 256, "must be 1 to 256 bytes"
 type Body = Text where it.size <= 4_096, "must be at most 4096 bytes"
-type Attachments = Items where 1 <= it.size <= max_attachments, "must have 1 to 64 items"
+type Attachments = Items where 1 <= it.size <= 64, "must have 1 to 64 items"
+type Conditions = List<Condition> where it.size <= 8, "must have at most 8 conditions"
+
+// Asks that a stat had a value in this range at some time from `since` to the mailing's date. All
+// of the bounds are included.
+pub data Condition {
+  stat: Stat,
+  at_least: Int? = none,
+  at_most: Int? = none,
+  since: Moment? = none,
+}
 
 // What staff post. It never changes afterward.
-pub data Mailing is Json { id: MailingId, subject: Subject, body: Body = "", items: Attachments }
+pub data Mailing is Json {
+  id: MailingId,
+  subject: Subject,
+  body: Body = "",
+  items: Attachments,
+  as_of: Moment,
+  conditions: Conditions,  // This has no default, so that leaving it out can't reward everyone.
+}
+
+// True if a condition has an empty range, which can only be a mistake.
+pub fn Mailing.is_impossible(self) -> Bool {
+  @conditions.any(condition => {
+    (condition.since is some(since) and since > @as_of)
+      or ((condition.at_least, condition.at_most) is (some(least), some(most)) and least > most)
+  })
+}

@@ -1,6 +1,6 @@
 // These tests run the real main on a simulated network, disk and clock.
 import json
-import server/scenarios { close, power_loss, start, write_bytes }
+import server/scenarios { close, day, move_clock, power_loss, start, write_bytes }
 
 with scenarios
 
@@ -62,7 +62,20 @@ fn record(player: Str, stat: Str, value: Int, at: Str) -> Text {
   `{"op":"record","facts":[FACT]}`.replace("FACT", fact.finish())
 }
 
-const gift = `{"op":"post","id":"gift","subject":"Sorry","items":{"potion":25,"sword":1}}`
+fn login(player: Str) -> Text {
+  send("game", `{"op":"login","player":"WHO"}`.replace("WHO", player))
+}
+
+const empty_mailbox = `{"reply":"mailbox","mail":[]}`
+const gift_date = "2020-06-01T00:00:00Z"
+
+const gift = `{"op":"post","id":"gift","subject":"Sorry","items":{"potion":25,"sword":1},`
+  + `"as_of":"2020-06-01T00:00:00Z","conditions":[{"stat":"level","at_least":30}]}`
+
+const whole_gift = `{"reply":"mailbox","mail":[`
+  + `{"id":"gift","subject":"Sorry","body":"","items":{"potion":25,"sword":1}}]}`
+
+// ## Posting
 
 test "a mailing can be posted again, but never changed, even after a power failure" {
   with_server(() => {
@@ -82,7 +95,9 @@ test "a malformed request closes the connection, and the lines after it aren't r
     gift.replace("sword", "potion"),
     gift.replace("sword", "long sword"),
     gift.replace(`"potion":25,"sword":1`, ""),
-    gift.replace(`"subject"`, `"bdoy":"","subject"`),
+    gift.replace("at_least", "at_leest"),
+    gift.replace(`,"conditions":[{"stat":"level","at_least":30}]`, ""),
+    gift.replace("06-01", "06-31"),
   )
   with_server(() => {
     reply = write_bytes("staff", "{bad_line}\n{gift}\n", 1s)
@@ -90,6 +105,51 @@ test "a malformed request closes the connection, and the lines after it aren't r
     expect reply.is_closed()
     reconnect()
     expect send("staff", gift.replace("25", "26")) == ok
+  })
+}
+
+test "a condition that nobody could meet is refused" {
+  bound = each(`"at_most":29`, `"since":"2020-06-01T00:00:01Z"`)
+  with_server(() => {
+    expect error_code(send("staff", gift.replace(":30", ":30,{bound}"))) == "impossible"
+    expect send("staff", gift.replace(":30", `:30,"at_most":30,"since":"2020-06-01T00:00:00Z"`))
+      == ok
+  })
+}
+
+// ## Logging in
+
+test "the mailing's date decides who gets it, however much later they log in" {
+  with_server(() => {
+    expect send("game", record("ann", "level", 30, "2020-06-01T02:00:00+02:00")) == ok
+    expect send("game", record("bo", "level", 29, "2020-05-01T00:00:00Z")) == ok
+    expect send("game", record("bo", "level", 30, "2020-06-01T00:00:00.000001Z")) == ok
+    expect send("staff", gift) == ok
+    for _ in 0..2 {
+      expect login("ann") == whole_gift
+      expect login("bo") == empty_mailbox
+      expect login("stranger") == empty_mailbox
+      move_clock(day * 3_650)
+    }
+  })
+}
+
+test "a fact that's reported late counts, even if the player has logged in meanwhile" {
+  with_server(() => {
+    expect send("staff", gift) == ok
+    expect login("ann") == empty_mailbox
+    expect send("game", record("ann", "level", 30, "2020-05-01T00:00:00Z")) == ok
+    expect login("ann") == whole_gift
+  })
+}
+
+test "a mailing whose date is still to come appears on that date" {
+  with_server(() => {
+    expect send("game", record("ann", "level", 30, gift_date)) == ok
+    expect send("staff", gift.replace("2020", "2120")) == ok
+    expect login("ann") == empty_mailbox
+    move_clock(day * 366 * 100)
+    expect login("ann") == whole_gift
   })
 }
 

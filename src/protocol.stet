@@ -2,6 +2,8 @@
 import json { Json }
 import ./history { Report }
 import ./mailings { Mailing }
+import ./names { MailingId, PlayerId }
+import ./state { Mailbox }
 
 // A connection's first line.
 type Greeting = hello(Credentials)
@@ -15,14 +17,15 @@ pub fn parse_greeting(line: [u8]) -> Text? {
   credentials.token
 }
 
-pub type Request = post(Mailing) | record(Batch)
+pub type Request = post(Mailing) | record(Batch) | login(Login)
 pub Request is Json { tag = :member("op") }
 
 type Reports = List<Report> where it.size <= 1_000, "must have at most 1000 facts"
 
 pub data Batch { facts: Reports }
+pub data Login { player: PlayerId, after: MailingId? = none }
 
-pub type Reply = ok | error(Problem)
+pub type Reply = ok | mailbox(Mailbox) | error(Problem)
 pub Reply is Json { tag = :member("reply") }
 
 pub data Problem { code: Text, message: Text }

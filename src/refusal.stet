@@ -2,5 +2,6 @@
 pub table Refusal | message: Str {
   forbidden       | "this token can't send that request"
   id_in_use       | "a different mailing has this id"
+  impossible      | "nobody could meet one of these conditions"
   history_full    | "one of these players has as many facts as the server keeps"
 }

@@ -25,3 +25,19 @@ test "a full history takes repeats, but no new facts" {
   state.record(level("ann", 2, 0), max_facts: 3)
   state.record(level("bo", 3, 0), max_facts: 3)
 }
+
+fn for_everyone(id: MailingId) -> Mailing {
+  items: Items = Map.of_pairs([("potion", 25), ("sword", 1)])
+  Mailing { id, subject: "Sorry", items, as_of: Moment.epoch(), conditions: [] }
+}
+
+test "a mailbox comes in pages, and the last has no next" {
+  var state = State {}
+  state.record(level("ann", 1, 0))
+  for n in 100..200 { state.post(for_everyone("m{n}")) }
+
+  first = state.mailbox("ann", none, Moment.epoch())
+  second = state.mailbox("ann", first.next, Moment.epoch())
+  expect first.next == "m149" and second.next is none
+  expect (first.mail + second.mail).map(mail => mail.id) == List.filled_by(100, i => "m{100 + i}")
+}

@@ -25,7 +25,9 @@ expect_reply() {
 }
 
 ok='{"reply":"ok"}'
-gift='{"op":"post","id":"gift","subject":"Sorry","items":{"potion":25}}'
+gift='{"op":"post","id":"gift","subject":"Sorry","items":{"potion":25},'
+gift+='"as_of":"2020-06-01T00:00:00Z","conditions":[{"stat":"level","at_least":30}]}'
+fact='{"player":"ann","stat":"level","value":30,"at":"2020-05-01T00:00:00Z"}'
 
 # Opens a connection with the token of the pair $1.
 sign_in() {
@@ -40,12 +42,16 @@ GAME_TOKENS=$STAFF_TOKENS timeout 20 "$PROGRAM" --listen "127.0.0.1:$PORT" || co
 start_server
 sign_in "$STAFF_TOKENS"
 expect_reply "$gift" "$ok"
+sign_in "$GAME_TOKENS"
+expect_reply '{"op":"record","facts":['"$fact"']}' "$ok"
 
 kill -9 "$pid"
 wait "$pid" 2> /dev/null || true
 start_server
 sign_in "$STAFF_TOKENS"
 expect_reply "${gift/25/26}" '*"id_in_use"*'
+sign_in "$GAME_TOKENS"
+expect_reply '{"op":"login","player":"ann"}' '*"items":{"potion":25}*'
 
 kill "$pid"
 wait "$pid" || { echo "it didn't exit cleanly on SIGTERM"; exit 1; }
