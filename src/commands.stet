@@ -3,7 +3,7 @@ import error
 import server/rules
 import server/store
 import ./access { Caller }
-import ./protocol { error_reply, Reply, Request }
+import ./protocol { Collection, Confirmation, error_reply, Reply, Request }
 import ./refusal { Refusal }
 import ./state { database }
 
@@ -40,6 +40,18 @@ fn run(caller: Caller, request: Request) -> Reply {
       :mailbox(
         store.read_state(database.state(), state => state.mailbox(login.player, login.after, now))
       )
+    }
+    :collect(Collection { player, mailing, inventory }) => {
+      // Game servers tell claims apart by id. A counter would repeat ids after a restored backup.
+      made = database.change(rules.no_caller(), (state, tx) => {
+        state.collect(player, mailing, inventory, tx.now, tx.new_id())
+      })
+
+      :claimed(made)
+    }
+    :confirm(Confirmation { player, id }) => {
+      database.change(rules.no_caller(), (state, _) => state.confirm(player, id))
+      :ok
     }
   }
 }

@@ -7,3 +7,29 @@ pub type Count = Int where 1 <= it <= max_count
 pub type Items = Map<ItemId, Count>
 
 pub fn count_of(items: Items, item: Text) -> Int { items.get(item) else 0 }
+
+// Keeps the order of `granted`, which decides what gets the free slots first.
+pub fn minus(granted: Items, claimed: Items) -> Items {
+  claim every item: Text {
+    count_of(result, item) == max(count_of(granted, item) - count_of(claimed, item), 0)
+  }
+
+  var left: Items = Map()
+  for item, count in granted {
+    left[item] = Count.of(count - count_of(claimed, item)) else continue
+  }
+
+  left
+}
+
+pub fn plus(claimed: Items, more: Items) -> Items {
+  require every item, count in more { count_of(claimed, item) + count <= max_count }
+  claim every item: Text {
+    count_of(result, item) == count_of(claimed, item) + count_of(more, item)
+  }
+
+  var total = copy claimed
+  for item, count in more { total[item] = count_of(claimed, item) + count }
+
+  total
+}

@@ -1,5 +1,6 @@
 // These tests run the real main on a simulated network, disk and clock.
 import json
+import tasks
 import server/scenarios { close, day, move_clock, power_loss, start, write_bytes }
 
 with scenarios
@@ -64,6 +65,31 @@ fn record(player: Str, stat: Str, value: Int, at: Str) -> Text {
 
 fn login(player: Str) -> Text {
   send("game", `{"op":"login","player":"WHO"}`.replace("WHO", player))
+}
+
+// Returns a request to collect "gift", where potions stack in tens and swords don't stack.
+fn collect(player: Str, free_slots: Int) -> Text {
+  template = `{"op":"collect","player":"WHO","mailing":"gift","inventory":{"free_slots":SLOTS,`
+    + `"stacks":{"potion":{"stack_size":10},"sword":{"stack_size":1}}}}`
+  template.replace("WHO", player).replace("SLOTS", "{free_slots}")
+}
+
+// Returns a request to confirm the claim in a reply.
+fn confirm(player: Str, reply: Str) -> Text {
+  id = json.parse(reply).at("id").text()
+  json.object().put("op", "confirm").put("player", player).put("id", id).finish()
+}
+
+// Posts the gift, which Ann and Bo are eligible for.
+fn with_gift(scenario: fn()) {
+  with_server(() => {
+    for player in ["ann", "bo"] {
+      expect send("game", record(player, "level", 30, gift_date)) == ok
+    }
+
+    expect send("staff", gift) == ok
+    scenario()
+  })
 }
 
 const empty_mailbox = `{"reply":"mailbox","mail":[]}`
@@ -153,6 +179,80 @@ test "a mailing whose date is still to come appears on that date" {
   })
 }
 
+// ## Claiming
+
+test "a gift is claimed in parts, and the leftovers stay in the mailbox" {
+  with_gift(() => {
+    expect error_code(send("game", collect("ann", 0))) == "no_room"
+    first = send("game", collect("ann", 2))
+    expect first.ends_with(`"mailing":"gift","items":{"potion":20}}`)
+    expect send("game", confirm("ann", first)) == ok
+    expect login("ann") == whole_gift.replace("25", "5")
+
+    second = send("game", collect("ann", 9))
+    expect second.ends_with(`"items":{"potion":5,"sword":1}}`)
+    expect send("game", confirm("ann", second)) == ok
+    expect login("ann") == empty_mailbox
+    expect error_code(send("game", collect("ann", 9))) == "nothing_left"
+
+    expect send("staff", gift) == ok
+    expect login("ann") == empty_mailbox
+    expect login("bo") == whole_gift
+  })
+}
+
+test "an unconfirmed claim is repeated, whatever is asked for, even after a power failure" {
+  with_gift(() => {
+    first = send("game", collect("ann", 1))
+    lose_power()
+    for request in [
+      collect("ann", 0),
+      collect("ann", 9),
+      collect("ann", 1).replace("gift", "other"),
+    ] {
+      expect send("game", request) == first
+    }
+
+    expect login("ann").contains(`"unconfirmed":` + first.replace(`"reply":"claim",`, ""))
+  })
+}
+
+test "a confirmation can be repeated, and never confirms another claim" {
+  with_gift(() => {
+    first = send("game", collect("ann", 1))
+    expect error_code(send("game", confirm("bo", first))) == "no_such_claim"
+    expect error_code(send("game", confirm("ann", `{"id":"guess"}`))) == "no_such_claim"
+    expect send("game", confirm("ann", first)) == ok
+
+    second = send("game", collect("ann", 1))
+    expect second != first
+    expect send("game", confirm("ann", first)) == ok
+    expect send("game", collect("ann", 1)) == second
+  })
+}
+
+test "a player can't claim a gift that isn't in their mailbox" {
+  with_gift(() => {
+    expect send("game", record("cy", "level", 29, gift_date)) == ok
+    expect error_code(send("game", collect("cy", 9))) == "no_such_mail"
+
+    expect send("staff", gift.replace("gift", "later").replace("2020", "2120")) == ok
+    for id in ["later", "other"] {
+      expect error_code(send("game", collect("ann", 9).replace("gift", id))) == "no_such_mail"
+    }
+  })
+}
+
+test "game servers that collect for one player at once all get the same claim" {
+  with_gift(() => {
+    for i in 0..3 { sign_in("game-{i}", game_token) }
+    replies =
+      simulate(only: [], () => tasks.map_index(3, i => send("game-{i}", collect("ann", i + 1))))
+    expect replies[0].starts_with(`{"reply":"claim"`)
+    expect replies.all(reply => reply == replies[0])
+  })
+}
+
 // ## Access
 
 test "a connection that doesn't begin with a valid token is closed, and runs nothing" {
@@ -172,10 +272,16 @@ test "a game server can't post" {
   })
 }
 
-test "only a game server can record facts" {
-  with_server(() => {
-    request = record("ann", "level", 30, "2020-01-01T00:00:00Z")
-    expect error_code(send("staff", request)) == "forbidden"
-    expect send("game", request) == ok
+test "staff can't record facts, log in, collect or confirm" {
+  with_gift(() => {
+    made = send("game", collect("ann", 1))
+    requests: List<Text> = [
+      record("ann", "level", 31, gift_date),
+      `{"op":"login","player":"ann"}`,
+      collect("bo", 1),
+      confirm("ann", made),
+    ]
+
+    for request in requests { expect error_code(send("staff", request)) == "forbidden" }
   })
 }

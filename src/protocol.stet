@@ -1,9 +1,10 @@
 // The requests and replies, each of which is one line of JSON. README.md describes them.
 import json { Json }
 import ./history { Report }
+import ./inventory { Inventory }
 import ./mailings { Mailing }
-import ./names { MailingId, PlayerId }
-import ./state { Mailbox }
+import ./names { ClaimId, MailingId, PlayerId }
+import ./state { Claim, Mailbox }
 
 // A connection's first line.
 type Greeting = hello(Credentials)
@@ -17,16 +18,28 @@ pub fn parse_greeting(line: [u8]) -> Text? {
   credentials.token
 }
 
-pub type Request = post(Mailing) | record(Batch) | login(Login)
+pub type Request =
+  | post(Mailing)
+  | record(Batch)
+  | login(Login)
+  | collect(Collection)
+  | confirm(Confirmation)
+
 pub Request is Json { tag = :member("op") }
 
 type Reports = List<Report> where it.size <= 1_000, "must have at most 1000 facts"
 
 pub data Batch { facts: Reports }
 pub data Login { player: PlayerId, after: MailingId? = none }
+pub data Collection { player: PlayerId, mailing: MailingId, inventory: Inventory }
+pub data Confirmation { player: PlayerId, id: ClaimId }
 
-pub type Reply = ok | mailbox(Mailbox) | error(Problem)
-pub Reply is Json { tag = :member("reply") }
+pub type Reply = ok | mailbox(Mailbox) | claimed(Claim) | error(Problem)
+
+pub Reply is Json {
+  tag = :member("reply")
+  claimed as "claim"
+}
 
 pub data Problem { code: Text, message: Text }
 

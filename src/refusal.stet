@@ -4,4 +4,8 @@ pub table Refusal | message: Str {
   id_in_use       | "a different mailing has this id"
   impossible      | "nobody could meet one of these conditions"
   history_full    | "one of these players has as many facts as the server keeps"
+  no_such_mail    | "this player has no such mail"
+  nothing_left    | "this player has claimed all of this gift"
+  no_room         | "nothing that's left of this gift fits the inventory"
+  no_such_claim   | "this player has no such claim"
 }

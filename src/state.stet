@@ -4,9 +4,10 @@ import server/saved_state
 import server/store
 import ./eligibility
 import ./history { Fact, Report }
+import ./inventory { Inventory }
 import ./items { Items }
 import ./mailings { Mailing }
-import ./names { MailingId, PlayerId, Stat }
+import ./names { ClaimId, MailingId, PlayerId, Stat }
 import ./refusal { Refusal }
 
 // A login reads all of a player's facts. This allows 27 a day for ten years.
@@ -20,10 +21,19 @@ data Reported {}
 
 data Posted { mailing: Mailing }
 
+// Items that have left a player's mailbox, for a game server to grant.
+pub data Claim is Json { id: ClaimId, mailing: MailingId, items: Items }
+
+// The total of one player's claims on one mailing, whether they're confirmed or not.
+data Claimed { items: Items }
+
 // The tables that grow with the number of players are on disk.
 pub type State {
   mailings: store.Table<MailingId, Posted> = store.Table(),
   facts: store.Table<FactKey, Reported, store.OnDisk> = store.Table(),
+  claimed: store.Table<(PlayerId, MailingId), Claimed, store.OnDisk> = store.Table(),
+  unconfirmed: store.Table<PlayerId, Claim, store.OnDisk> = store.Table(),
+  confirmed: store.Table<(PlayerId, ClaimId), Claim, store.OnDisk> = store.Table(),
 }
 
 pub State is store.Tables
@@ -62,28 +72,76 @@ fn State.history_of(self, player: PlayerId) -> List<Fact> {
 
 // ## Mailboxes
 
-// A mailing as a player sees it.
+// A mailing as a player sees it, with the items that they haven't claimed.
 pub data Mail { id: MailingId, subject: Text, body: Text, items: Items }
 
 // One page of a player's mail. If there's more, `next` is the `after` for the following page.
-pub data Mailbox is Json { mail: List<Mail>, next: MailingId? }
+pub data Mailbox is Json { unconfirmed: Claim?, mail: List<Mail>, next: MailingId? }
 
 // Works out a player's mail from their history. Nothing is saved, so a login costs no storage, and
 // its time can't affect any later answer.
 pub fn State.mailbox(self, player: PlayerId, after: MailingId?, now: Moment) -> Mailbox {
   history = @history_of(player)
+  unconfirmed = @unconfirmed.get(player)
   var mail = List<Mail>()
   for row in @mailings.all().after(after) {
-    mailing = row.value().mailing
-    if now < mailing.as_of or not eligibility.is_eligible(history, mailing) { continue }
-    if mail.size == page_size { return Mailbox { mail, next: mail[page_size - 1].id } }
-    mail.push(Mail {
-      id: mailing.id,
-      subject: mailing.subject,
-      body: mailing.body,
-      items: mailing.items,
-    })
+    posted = row.value()
+    if not posted.is_offered(history, now) { continue }
+    Mailing { id, subject, body, items: granted, .. } = posted.mailing
+    left = items.minus(granted, @claimed_by(player, id))
+    if left.is_empty() { continue }
+    if mail.size == page_size {
+      return Mailbox { unconfirmed, mail, next: mail[page_size - 1].id }
+    }
+
+    mail.push(Mail { id, subject, body, items: left })
   }
 
-  Mailbox { mail, next: none }
+  Mailbox { unconfirmed, mail, next: none }
+}
+
+fn Posted.is_offered(self, history: [Fact], now: Moment) -> Bool {
+  now >= @mailing.as_of and eligibility.is_eligible(history, @mailing)
+}
+
+fn State.claimed_by(self, player: PlayerId, id: MailingId) -> Items {
+  @claimed.get((player, id))?.items else Map()
+}
+
+// ## Claims
+
+// Claims what fits of one gift. A player has one unconfirmed claim at most, since the inventory
+// can't be trusted while items are on their way to it. That claim is returned, whatever is asked.
+pub fn State.collect(
+  edit self,
+  player: PlayerId,
+  id: MailingId,
+  inventory: Inventory,
+  now: Moment,
+  new_id: ClaimId,
+) -> Claim {
+  if @unconfirmed.get(player) is some(earlier) { return earlier }
+
+  posted = @mailings.get(id) else fail Refusal.no_such_mail
+  if not posted.is_offered(@history_of(player), now) { fail Refusal.no_such_mail }
+
+  claimed = @claimed_by(player, id)
+  left = items.minus(posted.mailing.items, claimed)
+  if left.is_empty() { fail Refusal.nothing_left }
+  taken = inventory.fit(left)
+  if taken.is_empty() { fail Refusal.no_room }
+
+  made = Claim { id: new_id, mailing: id, items: taken }
+  @claimed.put((player, id), Claimed { items: items.plus(claimed, taken) })
+  @unconfirmed.insert(player, made)
+  made
+}
+
+// Confirmed claims are kept, so that a repeated confirmation can be told from a mistaken one.
+pub fn State.confirm(edit self, player: PlayerId, id: ClaimId) {
+  if @confirmed.has((player, id)) { return }
+  pending = @unconfirmed.get(player) else fail Refusal.no_such_claim
+  if pending.id != id { fail Refusal.no_such_claim }
+  @confirmed.insert((player, id), pending)
+  @unconfirmed.remove(player)
 }

@@ -28,6 +28,8 @@ ok='{"reply":"ok"}'
 gift='{"op":"post","id":"gift","subject":"Sorry","items":{"potion":25},'
 gift+='"as_of":"2020-06-01T00:00:00Z","conditions":[{"stat":"level","at_least":30}]}'
 fact='{"player":"ann","stat":"level","value":30,"at":"2020-05-01T00:00:00Z"}'
+collect='{"op":"collect","player":"ann","mailing":"gift",'
+collect+='"inventory":{"free_slots":2,"stacks":{"potion":{"stack_size":10}}}}'
 
 # Opens a connection with the token of the pair $1.
 sign_in() {
@@ -44,6 +46,8 @@ sign_in "$STAFF_TOKENS"
 expect_reply "$gift" "$ok"
 sign_in "$GAME_TOKENS"
 expect_reply '{"op":"record","facts":['"$fact"']}' "$ok"
+expect_reply "$collect" '*"items":{"potion":20}*'
+claim=$reply
 
 kill -9 "$pid"
 wait "$pid" 2> /dev/null || true
@@ -51,7 +55,10 @@ start_server
 sign_in "$STAFF_TOKENS"
 expect_reply "${gift/25/26}" '*"id_in_use"*'
 sign_in "$GAME_TOKENS"
-expect_reply '{"op":"login","player":"ann"}' '*"items":{"potion":25}*'
+expect_reply "$collect" "$claim"
+id=$(cut -d '"' -f 8 <<< "$claim")
+expect_reply '{"op":"confirm","player":"ann","id":"'"$id"'"}' "$ok"
+expect_reply '{"op":"login","player":"ann"}' '*"items":{"potion":5}*'
 
 kill "$pid"
 wait "$pid" || { echo "it didn't exit cleanly on SIGTERM"; exit 1; }
