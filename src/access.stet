@@ -36,7 +36,7 @@ pub fn Tokens.identify(self, socket: net.Conn, token: Str) -> auth_throttle.Outc
 
 pub fn Role.may_send(self, request: Request) -> Bool {
   match request {
-    :post(_) => self is :staff
+    :post(_) | :recall(_) | :list(_) => self is :staff
     :record(_) | :login(_) | :collect(_) | :confirm(_) => self is :game_server
   }
 }

@@ -28,6 +28,16 @@ fn run(caller: Caller, request: Request) -> Reply {
       Log.line("{caller.name} posted {mailing.id}")
       :ok
     }
+    :recall(recall) => {
+      database.change(rules.no_caller(), (state, tx) => {
+        tx.allow_when_full()  // A mistaken gift has to be stopped even when space is short.
+        state.recall(recall.id)
+      })
+
+      Log.line("{caller.name} recalled {recall.id}")
+      :ok
+    }
+    :list(page) => :mailings(database.state().listing(page.after))
     :record(batch) => {
       database.change(rules.no_caller(), (state, _) => {
         for report in batch.facts { state.record(report) }

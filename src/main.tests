@@ -98,6 +98,8 @@ const gift_date = "2020-06-01T00:00:00Z"
 const gift = `{"op":"post","id":"gift","subject":"Sorry","items":{"potion":25,"sword":1},`
   + `"as_of":"2020-06-01T00:00:00Z","conditions":[{"stat":"level","at_least":30}]}`
 
+const recall = `{"op":"recall","id":"gift"}`
+
 const whole_gift = `{"reply":"mailbox","mail":[`
   + `{"id":"gift","subject":"Sorry","body":"","items":{"potion":25,"sword":1}}]}`
 
@@ -253,6 +255,49 @@ test "game servers that collect for one player at once all get the same claim" {
   })
 }
 
+// ## Recalling
+
+test "a recall takes back what's unclaimed, and leaves a claim that was already made" {
+  with_gift(() => {
+    made = send("game", collect("ann", 1))
+    for request in [recall, recall, gift] { expect send("staff", request) == ok }
+
+    lose_power()
+    expect login("bo") == empty_mailbox
+    expect error_code(send("game", collect("bo", 9))) == "no_such_mail"
+
+    expect send("game", collect("ann", 9)) == made
+    expect send("game", confirm("ann", made)) == ok
+    expect login("ann") == empty_mailbox
+    expect error_code(send("game", collect("ann", 9))) == "no_such_mail"
+  })
+}
+
+test "staff can list the mailings, and see which are recalled" {
+  with_server(() => {
+    expect error_code(send("staff", recall)) == "no_such_mailing"
+    expect send("staff", gift) == ok
+    listing = `{"reply":"mailings","mailings":[{"status":"open","mailing":{"id":"gift",`
+      + `"subject":"Sorry","body":"","items":{"potion":25,"sword":1},`
+      + `"as_of":"2020-06-01T00:00:00.000Z","conditions":[{"stat":"level","at_least":30}]}}]}`
+    expect send("staff", `{"op":"list"}`) == listing
+    expect send("staff", recall) == ok
+    expect send("staff", `{"op":"list"}`) == listing.replace("open", "recalled")
+  })
+}
+
+test "a claim that races a recall is either refused or kept" {
+  with_gift(() => {
+    (reply, recalled) = simulate(only: [], () => {
+      tasks.all(() => send("game", collect("ann", 1)), () => send("staff", recall))
+    })
+
+    expect recalled == ok
+    expect error_code(reply) == "no_such_mail" or reply.ends_with(`{"potion":10}}`)
+    expect send("game", collect("ann", 9)) == reply
+  })
+}
+
 // ## Access
 
 test "a connection that doesn't begin with a valid token is closed, and runs nothing" {
@@ -265,9 +310,12 @@ test "a connection that doesn't begin with a valid token is closed, and runs not
   })
 }
 
-test "a game server can't post" {
+test "a game server can't post, recall or list" {
   with_server(() => {
-    expect error_code(send("game", gift)) == "forbidden"
+    for request in [gift, recall, `{"op":"list"}`] {
+      expect error_code(send("game", request)) == "forbidden"
+    }
+
     expect send("staff", gift.replace("25", "26")) == ok
   })
 }

@@ -4,7 +4,7 @@ import ./history { Report }
 import ./inventory { Inventory }
 import ./mailings { Mailing }
 import ./names { ClaimId, MailingId, PlayerId }
-import ./state { Claim, Mailbox }
+import ./state { Claim, Listing, Mailbox }
 
 // A connection's first line.
 type Greeting = hello(Credentials)
@@ -20,6 +20,8 @@ pub fn parse_greeting(line: [u8]) -> Text? {
 
 pub type Request =
   | post(Mailing)
+  | recall(Recall)
+  | list(Page)
   | record(Batch)
   | login(Login)
   | collect(Collection)
@@ -29,12 +31,14 @@ pub Request is Json { tag = :member("op") }
 
 type Reports = List<Report> where it.size <= 1_000, "must have at most 1000 facts"
 
+pub data Recall { id: MailingId }
+pub data Page { after: MailingId? = none }
 pub data Batch { facts: Reports }
 pub data Login { player: PlayerId, after: MailingId? = none }
 pub data Collection { player: PlayerId, mailing: MailingId, inventory: Inventory }
 pub data Confirmation { player: PlayerId, id: ClaimId }
 
-pub type Reply = ok | mailbox(Mailbox) | claimed(Claim) | error(Problem)
+pub type Reply = ok | mailings(Listing) | mailbox(Mailbox) | claimed(Claim) | error(Problem)
 
 pub Reply is Json {
   tag = :member("reply")

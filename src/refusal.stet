@@ -3,6 +3,8 @@ pub table Refusal | message: Str {
   forbidden       | "this token can't send that request"
   id_in_use       | "a different mailing has this id"
   impossible      | "nobody could meet one of these conditions"
+  too_many_open   | "the server has as many open mailings as it allows, so recall an old one"
+  no_such_mailing | "no mailing has this id"
   history_full    | "one of these players has as many facts as the server keeps"
   no_such_mail    | "this player has no such mail"
   nothing_left    | "this player has claimed all of this gift"

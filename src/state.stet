@@ -13,13 +13,24 @@ import ./refusal { Refusal }
 // A login reads all of a player's facts. This allows 27 a day for ten years.
 const max_facts_per_player = 100_000
 
+// A login checks every mailing that hasn't been recalled.
+const max_open_mailings = 1_000
+
 const page_size = 50
 
 // The whole of a fact is its key, so that reporting it twice stores it once.
 type FactKey = (PlayerId, Stat, Moment, Int)
 data Reported {}
 
-data Posted { mailing: Mailing }
+// A recalled mailing is kept, so that its id can't be used for another gift.
+pub type Status = open | recalled
+data Posted { status: Status, mailing: Mailing }
+
+data MailingIndexes { status: store.Index<Text> }
+
+MailingIndexes is store.Indexes<MailingId, Posted> {
+  fn add_keys(edit self, _id: MailingId, posted: Posted) { @status.add(posted.status.name) }
+}
 
 // Items that have left a player's mailbox, for a game server to grant.
 pub data Claim is Json { id: ClaimId, mailing: MailingId, items: Items }
@@ -29,7 +40,7 @@ data Claimed { items: Items }
 
 // The tables that grow with the number of players are on disk.
 pub type State {
-  mailings: store.Table<MailingId, Posted> = store.Table(),
+  mailings: store.Table<MailingId, Posted, store.InMemory, MailingIndexes> = store.Table(),
   facts: store.Table<FactKey, Reported, store.OnDisk> = store.Table(),
   claimed: store.Table<(PlayerId, MailingId), Claimed, store.OnDisk> = store.Table(),
   unconfirmed: store.Table<PlayerId, Claim, store.OnDisk> = store.Table(),
@@ -47,6 +58,7 @@ pub State is saved_state.Stored {
 // ## Mailings
 
 // Posting the same mailing again does nothing, so staff can retry without sending a second gift.
+// It doesn't undo a recall either.
 pub fn State.post(edit self, mailing: Mailing) {
   if @mailings.get(mailing.id) is some(posted) {
     if posted.mailing != mailing { fail Refusal.id_in_use }
@@ -54,7 +66,30 @@ pub fn State.post(edit self, mailing: Mailing) {
   }
 
   if mailing.is_impossible() { fail Refusal.impossible }
-  @mailings.insert(mailing.id, Posted { mailing })
+  if @mailings.count_by(it => it.status, Status.open.name) >= max_open_mailings {
+    fail Refusal.too_many_open
+  }
+
+  @mailings.insert(mailing.id, Posted { status: :open, mailing })
+}
+
+// Claims that were already made stand, since the game may have granted their items.
+pub fn State.recall(edit self, id: MailingId) {
+  if not @mailings.update(id, posted => { posted.status = :recalled }) {
+    fail Refusal.no_such_mailing
+  }
+}
+
+pub data Listed { status: Status, mailing: Mailing }
+
+// One page of the mailings. If there are more, `next` is the `after` for the following page.
+pub data Listing is Json { mailings: List<Listed>, next: MailingId? }
+
+pub fn State.listing(self, after: MailingId?) -> Listing {
+  rows = @mailings.all().after(after).limit(page_size + 1).values()
+  found = rows.map(posted => Listed { status: posted.status, mailing: posted.mailing })
+  if found.size <= page_size { return Listing { mailings: found, next: none } }
+  Listing { mailings: found[..page_size], next: found[page_size - 1].mailing.id }
 }
 
 // ## Histories
@@ -84,7 +119,7 @@ pub fn State.mailbox(self, player: PlayerId, after: MailingId?, now: Moment) -> 
   history = @history_of(player)
   unconfirmed = @unconfirmed.get(player)
   var mail = List<Mail>()
-  for row in @mailings.all().after(after) {
+  for row in @mailings.all_with_key(it => it.status, Status.open.name).after(after) {
     posted = row.value()
     if not posted.is_offered(history, now) { continue }
     Mailing { id, subject, body, items: granted, .. } = posted.mailing
@@ -101,7 +136,7 @@ pub fn State.mailbox(self, player: PlayerId, after: MailingId?, now: Moment) -> 
 }
 
 fn Posted.is_offered(self, history: [Fact], now: Moment) -> Bool {
-  now >= @mailing.as_of and eligibility.is_eligible(history, @mailing)
+  @status is :open and now >= @mailing.as_of and eligibility.is_eligible(history, @mailing)
 }
 
 fn State.claimed_by(self, player: PlayerId, id: MailingId) -> Items {

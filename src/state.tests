@@ -41,3 +41,24 @@ test "a mailbox comes in pages, and the last has no next" {
   expect first.next == "m149" and second.next is none
   expect (first.mail + second.mail).map(mail => mail.id) == List.filled_by(100, i => "m{100 + i}")
 }
+
+test "the list of mailings comes in pages too" {
+  var state = State {}
+  for n in 100..200 { state.post(for_everyone("m{n}")) }
+
+  first = state.listing(none)
+  second = state.listing(first.next)
+  expect first.next == "m149" and second.next is none
+  expect (first.mailings + second.mailings).map(listed => listed.mailing.id)
+    == List.filled_by(100, i => "m{100 + i}")
+}
+
+test "a recall makes room for another mailing" {
+  var state = State {}
+  for n in 0..1_000 { state.post(for_everyone("m{n}")) }
+
+  expect state.post(for_everyone("more")) fails Refusal.too_many_open
+  state.post(for_everyone("m0"))
+  state.recall("m0")
+  state.post(for_everyone("more"))
+}
