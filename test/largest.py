@@ -1,0 +1,62 @@
+#!/usr/bin/env python3
+"""Sends the largest requests that the limits allow to the built server."""
+import os
+import sys
+
+sys.path.insert(0, os.path.join(os.path.dirname(__file__), "support"))
+from harness import GAME_TOKEN, OK, STAFF_TOKEN, Client, server, timed
+
+DATE = "2020-06-01T00:00:00Z"
+MAILINGS, FACTS, MOST = 1_000, 100_000, 10**12
+
+
+def name(value):
+    return str(value).rjust(64, "0")
+
+
+player, stat = name("ann"), name("score")
+items = {name(i): MOST for i in range(64)}
+
+# Only the last fact of the history meets these, so each condition has to look at all of them.
+conditions = [{"stat": stat, "at_least": FACTS - 1}] * 8
+gift = dict(subject="\1" * 256, body="\1" * 4096, items=items, as_of=DATE, conditions=conditions)
+
+
+def facts(values):
+    return [{"player": player, "stat": stat, "value": value, "at": DATE} for value in values]
+
+
+with server():
+    staff, game = Client(STAFF_TOKEN), Client(GAME_TOKEN)
+    with timed("posting the most mailings"):
+        for i in range(MAILINGS):
+            staff.do("post", id=name(i), **gift)
+    assert staff.call("post", id="more", **gift)["code"] == "too_many_open"
+    with timed("listing a page"):
+        assert len(staff.call("list")["mailings"]) == 50
+
+    with timed("recording the longest history"):
+        for first in range(0, FACTS - 1, 1_000):
+            game.do("record", facts=facts(range(first, min(first + 1_000, FACTS - 1))))
+
+    # A batch that's refused saves none of its facts, so the player still isn't eligible.
+    assert game.call("record", facts=facts([FACTS - 1, FACTS]))["code"] == "history_full"
+    with timed("a login that checks every mailing"):
+        assert game.call("login", player=player)["mail"] == []
+
+    game.do("record", facts=facts([FACTS - 1]))
+    with timed("a login with a full page"):
+        mailbox = game.call("login", player=player)
+    assert [mail["items"] for mail in mailbox["mail"]] == [items] * 50
+
+    stacks = {name(i): {"stack_size": 1} for i in range(10_000)}
+    inventory = {"free_slots": 2**63 - 1, "stacks": stacks}
+    with timed("claiming the largest gift"):
+        claim = game.call("collect", player=player, mailing=name(0), inventory=inventory)
+    assert claim["items"] == items
+    game.do("confirm", player=player, id=claim["id"])
+
+    empty_batch = b'{"op":"record","facts":[]}'
+    assert game.send(empty_batch.ljust(1 << 20)) == OK
+    assert game.send(empty_batch.ljust((1 << 20) + 1))["code"] == "too_long"
+    assert Client(GAME_TOKEN).call("record", facts=facts([0] * 1_001))["code"] == "bad_request"
