@@ -39,10 +39,7 @@ fn run(caller: Caller, request: Request) -> Reply {
     }
     :list(page) => :mailings(database.state().listing(page.after))
     :record(batch) => {
-      database.change(rules.no_caller(), (state, _) => {
-        for report in batch.facts { state.record(report) }
-      })
-
+      database.change(rules.no_caller(), (state, _) => state.record_all(batch.facts))
       :ok
     }
     :login(login) => {
@@ -54,6 +51,7 @@ fn run(caller: Caller, request: Request) -> Reply {
     :collect(Collection { player, mailing, inventory }) => {
       // Game servers tell claims apart by id. A counter would repeat ids after a restored backup.
       made = database.change(rules.no_caller(), (state, tx) => {
+        // allow(slow-guard): an id is a few dozen bytes.
         state.collect(player, mailing, inventory, tx.now, tx.new_id())
       })
 

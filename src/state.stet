@@ -1,11 +1,13 @@
 // The stored data, and every change that can be made to it.
+part safeguards
+
 import json { Json }
 import server/saved_state
 import server/store
 import ./eligibility
 import ./history { Fact, Report }
 import ./inventory { Inventory }
-import ./items { Items }
+import ./items { count_of, Items }
 import ./mailings { Mailing }
 import ./names { ClaimId, MailingId, PlayerId, Stat }
 import ./refusal { Refusal }
@@ -51,10 +53,6 @@ pub State is store.Tables
 
 pub const database = saved_state.Database<State>.new()
 
-pub State is saved_state.Stored {
-  fn rules(_before: State, _after: State, edit _tx: saved_state.Tx) {}
-}
-
 // ## Mailings
 
 // Posting the same mailing again does nothing, so staff can retry without sending a second gift.
@@ -94,7 +92,15 @@ pub fn State.listing(self, after: MailingId?) -> Listing {
 
 // ## Histories
 
-pub fn State.record(edit self, report: Report, max_facts: Size = max_facts_per_player) {
+pub fn State.record_all(edit self, reports: [Report]) {
+  claim every key: FactKey {
+    if (old self).facts.row(key) is not none { @facts.row(key) is not none }
+  }
+
+  for report in reports { @record(report) }
+}
+
+fn State.record(edit self, report: Report, max_facts: Size = max_facts_per_player) {
   key: FactKey = (report.player, report.stat, report.at, report.value)
   if @facts.has(key) { return }
   if @facts.count_under(report.player) >= max_facts { fail Refusal.history_full }
@@ -167,7 +173,8 @@ pub fn State.collect(
   if taken.is_empty() { fail Refusal.no_room }
 
   made = Claim { id: new_id, mailing: id, items: taken }
-  @claimed.put((player, id), Claimed { items: items.plus(claimed, taken) })
+  total = items.plus(claimed, taken)
+  @claimed.put((player, id), Claimed { items: total })
   @unconfirmed.insert(player, made)
   made
 }

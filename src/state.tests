@@ -62,3 +62,69 @@ test "a recall makes room for another mailing" {
   state.recall("m0")
   state.post(for_everyone("more"))
 }
+
+// ## Safeguards
+
+fn potions(count: items.Count) -> Items { Map.of_pairs([("potion", count)]) }
+
+// Returns whether the rules allow an edit. Before it, "gift" is open, "old" is recalled, Ann has an
+// unconfirmed claim on 10 of the gift's 25 potions, and Bo has a confirmed one.
+fn is_allowed(make_edit: fn(edit State) fails Refusal) -> Bool {
+  var before = State {}
+  for id in ["gift", "old"] { before.post(for_everyone(id)) }
+  before.recall("old")
+  stacks: Map<names.ItemId, inventory.Stacking> =
+    Map.of_pairs([("potion", inventory.Stacking { stack_size: 10 })])
+  for player in ["ann", "bo"] {
+    before.record(level(player, 1, 0))
+    _ = before.collect(player, "gift", Inventory { free_slots: 1, stacks }, Moment.epoch(), "first")
+  }
+
+  before.confirm("bo", "first")
+
+  var after = copy before, tx = saved_state.fake_tx("", Moment.epoch())
+  make_edit(edit after)
+  saved_state.run_rules(before, after, edit tx)
+  tx.broken_rule is none
+}
+
+fn State.force_claim(
+  edit self,
+  player: PlayerId,
+  mailing: MailingId,
+  count: items.Count,
+  total: items.Count,
+) {
+  @unconfirmed.put(player, Claim { id: "second", mailing, items: potions(count) })
+  @claimed.put((player, mailing), Claimed { items: potions(total) })
+}
+
+test "no change can claim more than an open mailing granted" {
+  expect is_allowed(state => state.force_claim("bo", "gift", count: 15, total: 25))
+  expect not is_allowed(state => state.force_claim("bo", "gift", count: 16, total: 26))
+  expect not is_allowed(state => state.force_claim("bo", "gift", count: 16, total: 25))
+  expect not is_allowed(state => state.force_claim("bo", "old", count: 1, total: 1))
+  expect not is_allowed(state => state.claimed.put(("bo", "gift"), Claimed { items: potions(9) }))
+  expect not is_allowed(state => state.claimed.remove(("bo", "gift")))
+}
+
+test "no change can replace or drop a claim" {
+  expect is_allowed(state => state.confirm("ann", "first"))
+  expect not is_allowed(state => state.force_claim("ann", "gift", count: 1, total: 11))
+  expect not is_allowed(state => state.unconfirmed.remove("ann"))
+  expect not is_allowed(state => state.confirmed.remove(("bo", "first")))
+}
+
+test "no change can alter a mailing, undo a recall or forget a fact" {
+  expect is_allowed(state => state.recall("gift"))
+  expect not is_allowed(state => {
+    _ = state.mailings.update("old", posted => { posted.mailing.items = potions(99) })
+  })
+
+  expect not is_allowed(state => {
+    _ = state.mailings.update("old", posted => { posted.status = :open })
+  })
+
+  expect not is_allowed(state => state.mailings.remove("old"))
+  expect not is_allowed(state => state.facts.remove(("ann", "level", Moment.epoch(), 1)))
+}

@@ -1,0 +1,63 @@
+// The rules that every change to the stored data has to follow. Each is proved of the commands, and
+// is also checked before a change is saved.
+part of state
+
+pub State is saved_state.Stored {
+  fn rules(before: State, after: State, edit tx: saved_state.Tx) {
+    mailings_are_fixed = after.mailings.all_changes(before.mailings, (_, earlier, later) => {
+      was = earlier else return true
+      later is some(posted) and posted.mailing == was.mailing and posted.status is :recalled
+    })
+
+    kept_mailings = tx.keeps_rule("a mailing can only be recalled, for good", mailings_are_fixed)
+    proved require kept_mailings
+
+    facts_are_fixed = after.facts.all_changes(before.facts, (_, _, later) => later is not none)
+    kept_facts = tx.keeps_rule("a fact is never forgotten", facts_are_fixed)
+    proved require kept_facts
+
+    // This rule and the next keep the sum of a player's claims within the grant.
+    totals_are_granted = after.claimed.all_changes(before.claimed, ((_, id), earlier, later) => {
+      total = later else return false
+      posted = before.mailings.get(id) else return false
+      posted.status is :open
+        and grows_within(earlier?.items else Map(), total.items, posted.mailing.items)
+    })
+
+    kept_totals =
+      tx.keeps_rule("a total only grows, within what an open mailing granted", totals_are_granted)
+    proved require kept_totals
+
+    claims_are_counted = after.unconfirmed.all_changes(before.unconfirmed, (player, _, later) => {
+      made = later else return true
+      was = before.claimed_by(player, made.mailing)
+      total = after.claimed_by(player, made.mailing)
+      every item, count in made.items { count_of(total, item) == count_of(was, item) + count }
+    })
+
+    kept_counts = tx.keeps_rule("each claim is added to its player's total", claims_are_counted)
+    proved require kept_counts
+
+    claims_are_fixed = after.unconfirmed.all_changes(
+      before.unconfirmed,
+      (player, earlier, later) => {
+        was = earlier else return true
+        later is none and after.confirmed.get((player, was.id)) == was
+      },
+    )
+
+    kept_claims = tx.keeps_rule("a claim stays as it is until it's confirmed", claims_are_fixed)
+    proved require kept_claims
+
+    receipts_are_fixed = after.confirmed.all_old_rows(before.confirmed, _ => false)
+    kept_receipts = tx.keeps_rule("a confirmation is never forgotten", receipts_are_fixed)
+    proved require kept_receipts
+  }
+}
+
+// True if no count went down, and each one that went up is within the limit.
+fn grows_within(was: Items, now: Items, limit: Items) -> Bool {
+  (every item, count in was { count <= count_of(now, item) }) and every item, count in now {
+    count == count_of(was, item) or count <= count_of(limit, item)
+  }
+}
