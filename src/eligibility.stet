@@ -36,12 +36,12 @@ pub proof fn later_facts_change_nothing(a: [Fact], b: [Fact], mailing: Mailing) 
   require every fact in a { fact.at > mailing.as_of or b.has(fact) }
   require every fact in b { fact.at > mailing.as_of or a.has(fact) }
 
-  claim is_eligible(a, mailing) == is_eligible(b, mailing)
+  claim qualifies(a, mailing) == qualifies(b, mailing)
 }
 
 // A player who logs in after a late report gets every gift that they'd have got before it.
 pub proof fn more_facts_never_cost_a_gift(earlier: [Fact], later: [Fact], mailing: Mailing) {
   require every fact in earlier { later.has(fact) }
 
-  claim if is_eligible(earlier, mailing) { is_eligible(later, mailing) }
+  claim if qualifies(earlier, mailing) { qualifies(later, mailing) }
 }

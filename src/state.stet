@@ -108,7 +108,15 @@ fn State.record(edit self, report: Report, max_facts: Size = max_facts_per_playe
 }
 
 fn State.history_of(self, player: PlayerId) -> List<Fact> {
+  claim @is_history_of(player, result)
+
   @facts.all().under(player).keys().map(((_, stat, at, value)) => Fact { stat, value, at })
+}
+
+spec fn State.is_history_of(self, player: PlayerId, history: [Fact]) -> Bool {
+  every fact: Fact {
+    history.has(fact) == (@facts.row((player, fact.stat, fact.at, fact.value)) is not none)
+  }
 }
 
 // ## Mailboxes
@@ -161,13 +169,38 @@ pub fn State.collect(
   now: Moment,
   new_id: ClaimId,
 ) -> Claim {
+  // **Repeating.** The claim that's returned is the one that's saved, and is returned from then on.
+  claim if succeeds { @unconfirmed.row(player) == result }
+  claim if (old self).unconfirmed.row(player) is some(earlier) {
+    succeeds and result == earlier and identical(self, old self)
+  }
+
+  // A new claim fits, is on a gift that's for this player, and costs them just what it holds.
+  spec is_new = (old self).unconfirmed.row(player) is none
+  claim if is_new and succeeds {
+    result.mailing == id and inventory.can_hold(result.items) and (old self).offers(player, id, now)
+  }
+
+  claim if is_new and succeeds {
+    every item: Text {
+      0 <= count_of(result.items, item) <= max((old self).left_of(player, id, item), 0)
+        and @left_of(player, id, item)
+          == (old self).left_of(player, id, item) - count_of(result.items, item)
+    }
+  }
+
+  // A player is never refused a gift that's for them, if some of it is left and there's a slot.
+  claim if (old self).offers(player, id, now) and inventory.free_slots > 0 {
+    every item, _ in inventory.stacks {
+      if (old self).left_of(player, id, item) > 0 { succeeds }
+    }
+  }
+
   if @unconfirmed.get(player) is some(earlier) { return earlier }
 
-  posted = @mailings.get(id) else fail Refusal.no_such_mail
-  if not posted.is_offered(@history_of(player), now) { fail Refusal.no_such_mail }
-
+  granted = @granted_to(player, id, now) else fail Refusal.no_such_mail
   claimed = @claimed_by(player, id)
-  left = items.minus(posted.mailing.items, claimed)
+  left = items.minus(granted, claimed)
   if left.is_empty() { fail Refusal.nothing_left }
   taken = inventory.fit(left)
   if taken.is_empty() { fail Refusal.no_room }
@@ -179,8 +212,50 @@ pub fn State.collect(
   made
 }
 
+// Returns the mailing's attachments, or none if it isn't on offer to this player.
+fn State.granted_to(self, player: PlayerId, id: MailingId, now: Moment) -> Items? {
+  claim (result is not none) == @offers(player, id, now)
+  claim if result is some(granted) {
+    @mailings.row(id) is some(posted) and identical(granted, posted.mailing.items)
+  }
+
+  posted = try @mailings.get(id)
+  history = @history_of(player)
+  prove every other: List<Fact> {
+    if @is_history_of(player, other) {
+      eligibility.qualifies(other, posted.mailing) == eligibility.qualifies(history, posted.mailing)
+    }
+  } by {
+    if @is_history_of(player, other) {
+      prove every fact in other { history.has(fact) }
+      prove every fact in history { other.has(fact) }
+      eligibility.later_facts_change_nothing(other, history, posted.mailing)
+    }
+  }
+
+  if posted.is_offered(history, now) { posted.mailing.items } else { none }
+}
+
+// The mailing is open, its date has come, and the player's stored facts qualify them for it.
+spec fn State.offers(self, player: PlayerId, id: MailingId, now: Moment) -> Bool {
+  posted = @mailings.row(id) else return false
+  posted.status is :open and posted.mailing.as_of <= now and any history: List<Fact> {
+    @is_history_of(player, history) and eligibility.qualifies(history, posted.mailing)
+  }
+}
+
+spec fn State.left_of(self, player: PlayerId, id: MailingId, item: Text) -> Int {
+  granted = if @mailings.row(id) is some(posted) { count_of(posted.mailing.items, item) } else { 0 }
+  granted - if @claimed.row((player, id)) is some(total) { count_of(total.items, item) } else { 0 }
+}
+
 // Confirmed claims are kept, so that a repeated confirmation can be told from a mistaken one.
 pub fn State.confirm(edit self, player: PlayerId, id: ClaimId) {
+  // Only a claim's own id ends it.
+  claim if (old self).unconfirmed.row(player) is some(pending) and pending.id != id {
+    identical(self, old self)
+  }
+
   if @confirmed.has((player, id)) { return }
   pending = @unconfirmed.get(player) else fail Refusal.no_such_claim
   if pending.id != id { fail Refusal.no_such_claim }
