@@ -1,7 +1,7 @@
 // These tests run the real main on a simulated network, disk and clock.
 import json
 import tasks
-import server/scenarios { close, day, move_clock, power_loss, start, write_bytes }
+import server/scenarios { close, day, move_clock, power_loss, set_disk_fault, start, write_bytes }
 
 with scenarios
 
@@ -250,7 +250,7 @@ test "game servers that collect for one player at once all get the same claim" {
     for i in 0..3 { sign_in("game-{i}", game_token) }
     replies =
       simulate(only: [], () => tasks.map_index(3, i => send("game-{i}", collect("ann", i + 1))))
-    expect replies[0].starts_with(`{"reply":"claim"`)
+    expect is_claim(replies[0])
     expect replies.all(reply => reply == replies[0])
   })
 }
@@ -331,5 +331,73 @@ test "staff can't record facts, log in, collect or confirm" {
     ]
 
     for request in requests { expect error_code(send("staff", request)) == "forbidden" }
+  })
+}
+
+// ## Failures
+// Each `simulate` here runs many times, with a crash, a power loss or a bad disk at each step.
+
+fn is_claim(reply: Str) -> Bool { reply.starts_with(`{"reply":"claim"`) }
+
+test "whatever fails, a game server that retries grants the whole gift exactly once" {
+  with_gift(() => {
+    var granted = Map<Text, Int>()  // The game's own record, by claim id.
+    was_confirmed = simulate(() => grant_some(edit granted))
+
+    // If a confirmation was acknowledged, the claim can't come back.
+    reconnect()
+    if was_confirmed { expect not login("ann").contains("unconfirmed") }
+    while grant_some(edit granted) {}
+
+    lose_power()
+    expect granted.values() == [10, 10, 5, 0]
+    expect login("ann") == empty_mailbox
+  })
+}
+
+// Does what a game server does for Ann, who has one free slot. Returns true if it confirmed a
+// claim.
+fn grant_some(edit potions_by_claim: Map<Text, Int>) -> Bool {
+  reply = send("game", collect("ann", 1))
+  if not is_claim(reply) { return false }
+  made = json.parse(reply)
+  potions = made.at("items").at("potion").opt_int() else 0
+  expect potions_by_claim.get_or_insert(made.at("id").text(), potions) == potions
+  send("game", confirm("ann", reply)) == ok
+}
+
+test "whatever fails, a claim that either of two game servers has seen is the one that's kept" {
+  with_gift(() => {
+    for i in 0..2 { sign_in("game-{i}", game_token) }
+    replies = simulate(() => tasks.map_index(2, i => send("game-{i}", collect("ann", i + 1))))
+
+    reconnect()
+    kept = send("game", collect("ann", 9))
+    expect is_claim(kept)
+    expect replies.filter(is_claim).all(reply => reply == kept)
+  })
+}
+
+test "whatever fails, a recall or a fact that was acknowledged is kept" {
+  with_gift(() => {
+    expect send("staff", gift.replace("gift", "other")) == ok
+    (recorded, recalled) = simulate(() => {
+      (send("game", record("cy", "level", 30, gift_date)), send("staff", recall))
+    })
+
+    reconnect()
+    if recorded == ok { expect login("cy").contains(`"id":"other"`) }
+    if recalled == ok { expect login("ann") == whole_gift.replace("gift", "other") }
+  })
+}
+
+test "a claim that can't be saved is never shown, and can be made again later" {
+  with_gift(() => {
+    set_disk_fault(:full)
+    expect error_code(send("game", collect("ann", 1))) == "unavailable"
+    expect login("ann") == whole_gift
+
+    set_disk_fault(:ok)
+    expect send("game", collect("ann", 2)).ends_with(`{"potion":20}}`)
   })
 }
