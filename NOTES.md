@@ -21,3 +21,15 @@
 5. After a recall nobody can claim any more of the gift, and nobody loses what they had claimed.
 6. Only staff post and recall mailings, and only game servers report facts and collect gifts.
 7. Whatever the server has acknowledged survives a crash.
+
+## Other rules
+- Posting the same mailing again does nothing, even after a recall. Its id can never be used for a
+  different one.
+- Mailings don't expire. Staff recall old ones to stay under the limit on open mailings.
+- A fact can't be corrected or removed. One that's dated in the future counts only for mailings
+  whose date is at least as late.
+- A batch of facts is saved whole or not at all, and a repeated fact is stored once.
+- A mailing leaves a player's mailbox once they've claimed all of it.
+- A `collect` that's repeated after its claim was confirmed makes a new claim on the leftovers.
+- A request with an unknown field is refused, so that a misspelled condition can't be ignored.
+- A connection that's silent for five minutes is closed.

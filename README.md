@@ -1,3 +1,110 @@
 # Player reward mailboxes
 
-A TCP server that stores one gift for millions of players. SPEC.md says what it's for.
+A TCP server that stores one gift for millions of players. Staff post a mailing with a date and
+conditions. Game servers report what players have done, ask for a player's mail at login, collect
+what fits the inventory, and confirm once they've granted it. Leftovers stay in the mailbox until
+staff recall them. NOTES.md has the rules and the open questions.
+
+## Running it
+    stet build
+    export STAFF_TOKENS=sam:staff-0123456789abcdef GAME_TOKENS=eu1:game-0123456789abcdef
+    tmp/main --listen 127.0.0.1:9000
+
+Each variable is a list of `name:token` pairs, separated by commas. Make real tokens from 16 random
+bytes. There's no TLS, so keep the server on a private network. The data goes in the folder that
+`DATA` names, or in `data`.
+
+In another bash shell, this posts a gift and collects the part that fits in two slots:
+
+    exec 3<> /dev/tcp/127.0.0.1/9000 4<> /dev/tcp/127.0.0.1/9000
+    staff() { echo "$1" >&3; head -n 1 <&3; }
+    game() { echo "$1" >&4; head -n 1 <&4; }
+
+    staff '{"op":"hello","token":"staff-0123456789abcdef"}'
+    staff '{"op":"post","id":"outage","subject":"Sorry!","items":{"potion":25},"as_of":"2026-06-01T00:00:00Z","conditions":[{"stat":"level","at_least":30}]}'
+    game '{"op":"hello","token":"game-0123456789abcdef"}'
+    game '{"op":"record","facts":[{"player":"ann","stat":"level","value":31,"at":"2026-05-20T18:00:00Z"}]}'
+    game '{"op":"collect","player":"ann","mailing":"outage","inventory":{"free_slots":2,"stacks":{"potion":{"stack_size":10}}}}'
+    game '{"op":"login","player":"ann"}'
+
+The last two replies are like these:
+
+    {"reply":"claim","id":"…","mailing":"outage","items":{"potion":20}}
+    {"reply":"mailbox","unconfirmed":{"id":"…","mailing":"outage","items":{"potion":20}},"mail":[{"id":"outage","subject":"Sorry!","body":"","items":{"potion":5}}]}
+
+## The protocol
+Each request and each reply is one line of JSON. The first request has to be `hello`. A write is on
+disk before its reply is sent, and any request is safe to send again. Fields with a `?` are optional.
+
+| `op` | From | Fields | `reply` |
+|-|-|-|-|
+| `hello` | anyone | `token` | `ok` |
+| `post` | staff | `id`, `subject`, `body?`, `items`, `as_of`, `conditions` | `ok` |
+| `recall` | staff | `id` | `ok` |
+| `list` | staff | `after?` | `mailings`, with `mailings` and `next?` |
+| `record` | game | `facts`, each with `player`, `stat`, `value` and `at` | `ok` |
+| `login` | game | `player`, `after?` | `mailbox`, with `unconfirmed?`, `mail` and `next?` |
+| `collect` | game | `player`, `mailing`, `inventory` | `claim`, with `id`, `mailing` and `items` |
+| `confirm` | game | `player`, `id` | `ok` |
+
+Times are RFC 3339. Lists come in pages of 50, in order of id. If a reply has `next`, send that as
+`after` to get the following page.
+
+**Conditions.** A player is eligible if they have a fact dated no later than `as_of`, and meet every
+condition. A condition has a `stat`, and optionally `at_least`, `at_most` and `since`. It's met if
+*any one* fact about that stat has a value in the range and a time from `since` to `as_of`, bounds
+included. A mailing whose `as_of` is still to come stays hidden until then.
+
+| For players who | Write |
+|-|-|
+| had reached level 30 | `{"stat":"level","at_least":30}` |
+| played on the day of an outage | `{"stat":"session","since":"2026-05-31T00:00:00Z"}` |
+| finished an event in the top 100 | `{"stat":"spring_cup_rank","at_most":100}` |
+
+**Inventories.** An inventory has `free_slots` and `stacks`, which gives each item's `stack_size`,
+and optionally the `room` that's left in its partly used stacks. Items take the free slots in the
+mailing's order. One that isn't listed stays in the mailbox. For a currency that takes no slot, give
+a large `room`.
+
+**Granting exactly once.** A player has at most one unconfirmed claim. Until it's confirmed, `login`
+shows it, and `collect` returns it whatever mailing or inventory is sent. So a game server should:
+1. Add the claim's items and save its id in one transaction, unless it has saved that id before.
+2. Send `confirm`.
+
+**Errors** are `{"reply":"error","code":"…","message":"…"}`. The codes in src/refusal.stet mean that
+nothing changed. After `unavailable` or no reply, a write may have been saved, so send it again.
+`unauthorized`, `bad_request`, `too_long` and `busy` close the connection.
+
+**Limits.** Names are 1 to 64 printable ASCII characters with no spaces. A mailing has a subject of
+up to 256 bytes, a body of up to 4,096, up to 8 conditions, and 1 to 64 items with counts up to
+10^12. There can be 1,000 mailings that aren't recalled, 100,000 facts for each player, 1,000 facts
+in a request, and 1 MiB in a line.
+
+## What's proved
+Of every change that the server can save (src/safeguards.stet, which also checks them as it runs):
+- Each claim is added to the player's total for that mailing, and a total never shrinks or grows past
+  what the mailing granted.
+- A claim keeps its id and contents until it's confirmed. Facts and confirmations are never removed.
+- A mailing never changes, a recall is never undone, and no total grows after a recall.
+
+Of collecting (src/state.stet, src/inventory.stet and src/eligibility.stet):
+- While a player has an unconfirmed claim, collecting returns it and changes nothing. Confirming
+  another id leaves it alone.
+- A new claim is made only on an open mailing whose date has come, and for which the player's stored
+  facts qualify them. Such a player isn't refused if they have a free slot and list an item that's left.
+- A new claim fits the inventory, and what's left of the gift goes down by just what the claim holds.
+- The packing leaves a listed item behind only if its stacks are full and no slot is free.
+- Facts dated after a mailing's date make no difference to who qualifies, and adding facts never
+  disqualifies anyone.
+
+The proofs take the store library's word for what its tables do.
+
+## What's only tested
+- That `login` lists the right mail. It uses the same eligibility code, and src/model.tests compares
+  it with a plain model.
+- That reported facts are stored as they were sent, and that a recall marks the mailing.
+- Tokens and roles, the JSON, paging, the limits, and that each request reaches the right function.
+- That acknowledged writes survive crashes and disk faults, and that game servers can race
+  (src/main.tests).
+- The largest requests (test/largest.py), and two million players (slow/millions.py). On four cores
+  shared with the clients, it handled 57,000 facts or 45,000 logins a second, in about 110 MB.
