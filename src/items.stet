@@ -6,7 +6,12 @@ pub const max_count = 1_000_000_000_000
 pub type Count = Int where 1 <= it <= max_count
 pub type Items = Map<ItemId, Count>
 
-pub fn count_of(items: Items, item: Text) -> Int { items.get(item) else 0 }
+pub fn count_of(items: Items, item: Text) -> Int {
+  // The other claims about amounts all rest on this.
+  claim if items.has(item) { result == items[item] } else { result == 0 }
+
+  items.get(item) else 0
+}
 
 // Keeps the order of `granted`, which decides what gets the free slots first.
 pub fn minus(granted: Items, claimed: Items) -> Items {
