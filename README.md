@@ -107,4 +107,4 @@ The proofs take the store library's word for what its tables do.
 - That acknowledged writes survive crashes and disk faults, and that game servers can race
   (src/main.tests).
 - The largest requests (test/largest.py), and two million players (slow/millions.py). On four cores
-  shared with the clients, it handled 57,000 facts or 45,000 logins a second, in about 110 MB.
+  shared with the clients, it handled about 45,000 facts or 35,000 logins a second, in 110 MB.
