@@ -31,6 +31,11 @@ pub spec fn qualifies(history: [Fact], mailing: Mailing) -> Bool {
   }
 }
 
+// A mailing is refused as impossible only if no history at all could qualify for it.
+pub proof fn impossible_mailings_reach_nobody(history: [Fact], mailing: Mailing) {
+  claim if mailing.is_impossible() { not qualifies(history, mailing) }
+}
+
 // Nothing that a player does after the date wins them a gift or costs them one.
 pub proof fn later_facts_change_nothing(a: [Fact], b: [Fact], mailing: Mailing) {
   require every fact in a { fact.at > mailing.as_of or b.has(fact) }

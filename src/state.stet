@@ -60,6 +60,23 @@ pub const database = saved_state.Database<State>.new()
 // Posting the same mailing again does nothing, so staff can retry without sending a second gift.
 // It doesn't undo a recall either.
 pub fn State.post(edit self, mailing: Mailing) {
+  spec earlier = (old self).mailings.row(mailing.id)
+  spec open_count = (old self).mailings.rows_with(it => it.status, Status.open.name).size()
+
+  claim match earlier {
+    some(posted) => if posted.mailing == mailing { succeeds } else { fails Refusal.id_in_use }
+    none => if mailing.is_impossible() {
+      fails Refusal.impossible
+    } else if open_count >= 1_000 {
+      fails Refusal.too_many_open
+    } else {
+      succeeds and identical(@mailings.row(mailing.id), some(Posted { status: :open, mailing }))
+    }
+  }
+
+  claim if fails or earlier is not none { identical(self, old self) }
+  claim @changes_only_mailing(old self, mailing.id)
+
   if @mailings.get(mailing.id) is some(posted) {
     if posted.mailing != mailing { fail Refusal.id_in_use }
     return
@@ -75,8 +92,22 @@ pub fn State.post(edit self, mailing: Mailing) {
 
 // Claims that were already made stand, since the game may have granted their items.
 pub fn State.recall(edit self, id: MailingId) {
+  claim match (old self).mailings.row(id) {
+    some(posted) =>
+      succeeds and identical(@mailings.row(id), some(Posted { ..posted, status: :recalled }))
+    none => fails Refusal.no_such_mailing and @mailings.row(id) is none
+  }
+
+  claim @changes_only_mailing(old self, id)
+
   if not @mailings.update(id, posted => { posted.status = :recalled }) {
     fail Refusal.no_such_mailing
+  }
+}
+
+spec fn State.changes_only_mailing(self, before: State, id: MailingId) -> Bool {
+  identical(self, State { ..before, mailings: @mailings }) and every other: MailingId {
+    other == id or identical(@mailings.row(other), before.mailings.row(other))
   }
 }
 
