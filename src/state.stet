@@ -130,7 +130,33 @@ pub fn State.record_all(edit self, reports: [Report]) {
     if (old self).facts.row(key) is not none { @facts.row(key) is not none }
   }
 
+  // Every reported fact is stored, for its own player, and no other is.
+  claim if succeeds {
+    every player: PlayerId, fact: Fact {
+      @knows(player, fact)
+        == ((old self).knows(player, fact) or any report in reports { tells(report, player, fact) })
+    }
+  }
+
+  // A batch is refused only if it has a new fact for a player whose history is full.
+  claim if fails {
+    any report in reports {
+      not @knows(report.player, Fact { stat: report.stat, value: report.value, at: report.at })
+        and @facts.count_in(:under(report.player)) >= 100_000
+    }
+  }
+
+  claim identical(self, State { ..old self, facts: @facts })
+
   for report in reports { @record(report) }
+}
+
+spec fn State.knows(self, player: PlayerId, fact: Fact) -> Bool {
+  @facts.row((player, fact.stat, fact.at, fact.value)) is not none
+}
+
+spec fn tells(report: Report, player: PlayerId, fact: Fact) -> Bool {
+  (report.player, report.stat, report.value, report.at) == (player, fact.stat, fact.value, fact.at)
 }
 
 fn State.record(edit self, report: Report, max_facts: Size = max_facts_per_player) {
@@ -147,9 +173,7 @@ fn State.history_of(self, player: PlayerId) -> List<Fact> {
 }
 
 spec fn State.is_history_of(self, player: PlayerId, history: [Fact]) -> Bool {
-  every fact: Fact {
-    history.has(fact) == (@facts.row((player, fact.stat, fact.at, fact.value)) is not none)
-  }
+  every fact: Fact { history.has(fact) == @knows(player, fact) }
 }
 
 // ## Mailboxes
