@@ -18,11 +18,10 @@ pub fn Inventory.fit(self, offered: Items) -> Items {
   claim every item: Text { count_of(result, item) <= count_of(offered, item) }
   claim @can_hold(result)
 
-  // Something is left behind only if its stacks are full and there's no slot for another.
+  // Something is left behind only if there's no room for it.
+  claim result.is_empty() == every item, _ in offered { not @has_room_for(item) }
   claim every item, count in offered {
-    if @stacks.get(item) is some(stacking) and count_of(result, item) < count {
-      @slots_for(result) == @free_slots and fills_its_stacks(stacking, count_of(result, item))
-    }
+    if count_of(result, item) < count { @is_full_of(item, after: result) }
   }
 
   var taken: Items = Map(), free_slots = @free_slots
@@ -57,6 +56,16 @@ fn Stacking.fit(self, count: Count, free_slots: NotNegative) -> (Int, NotNegativ
 // **Fitting.** The game knows how each item stacks, and there's a free slot for each new stack.
 pub spec fn Inventory.can_hold(self, items: Items) -> Bool {
   (every item, _ in items { @stacks.has(item) }) and @slots_for(items) <= @free_slots
+}
+
+pub spec fn Inventory.has_room_for(self, item: Text) -> Bool {
+  @stacks.get(item) is some(stacking) and (stacking.room > 0 or @free_slots > 0)
+}
+
+// The game didn't list the item, or its stacks are full and there's no slot for another.
+pub spec fn Inventory.is_full_of(self, item: Text, after: Items) -> Bool {
+  stacking = @stacks.get(item) else return true
+  @slots_for(after) == @free_slots and fills_its_stacks(stacking, count_of(after, item))
 }
 
 spec fn Inventory.slots_for(self, items: Items) -> Int {

@@ -246,18 +246,40 @@ pub fn State.collect(
     }
   }
 
-  // A player is never refused a gift that's for them, if some of it is left and there's a slot.
-  claim if (old self).offers(player, id, now) and inventory.free_slots > 0 {
-    every item, _ in inventory.stacks {
-      if (old self).left_of(player, id, item) > 0 { succeeds }
+  // It takes all that fits.
+  claim if is_new and succeeds {
+    every item: Text {
+      if @left_of(player, id, item) > 0 { inventory.is_full_of(item, after: result.items) }
     }
   }
+
+  // A player gets a claim just when the gift is for them and there's room for some of what's left.
+  claim if is_new {
+    if not (old self).offers(player, id, now) {
+      fails Refusal.no_such_mail
+    } else if not (old self).has_leftovers(player, id) {
+      fails Refusal.nothing_left
+    } else if any item: Text {
+      (old self).left_of(player, id, item) > 0 and inventory.has_room_for(item)
+    } {
+      succeeds and not result.items.is_empty()
+    } else {
+      fails Refusal.no_room
+    }
+  }
+
+  // Nobody else's mail or claims change, and nor do this player's other gifts.
+  claim if fails { identical(self, old self) }
+  claim identical(self, State { ..old self, claimed: @claimed, unconfirmed: @unconfirmed })
+  claim @claimed.differs_only_at((old self).claimed, (player, id))
+  claim @unconfirmed.differs_only_at((old self).unconfirmed, player)
 
   if @unconfirmed.get(player) is some(earlier) { return earlier }
 
   granted = @granted_to(player, id, now) else fail Refusal.no_such_mail
   claimed = @claimed_by(player, id)
   left = items.minus(granted, claimed)
+  prove every item: Text { left.has(item) == (@left_of(player, id, item) > 0) }
   if left.is_empty() { fail Refusal.nothing_left }
   taken = inventory.fit(left)
   if taken.is_empty() { fail Refusal.no_room }
@@ -304,6 +326,10 @@ spec fn State.offers(self, player: PlayerId, id: MailingId, now: Moment) -> Bool
 spec fn State.left_of(self, player: PlayerId, id: MailingId, item: Text) -> Int {
   granted = if @mailings.row(id) is some(posted) { count_of(posted.mailing.items, item) } else { 0 }
   granted - if @claimed.row((player, id)) is some(total) { count_of(total.items, item) } else { 0 }
+}
+
+spec fn State.has_leftovers(self, player: PlayerId, id: MailingId) -> Bool {
+  any item: Text { @left_of(player, id, item) > 0 }
 }
 
 // Confirmed claims are kept, so that a repeated confirmation can be told from a mistaken one.
