@@ -1,6 +1,6 @@
 // Works out how much of a gift fits in a player's inventory.
 import json { Json }
-import ./items { Count, count_of, Items }
+import ./items { comes_before, Count, count_of, Items }
 import ./names { ItemId }
 
 type Positive = Int where it >= 1
@@ -22,6 +22,17 @@ pub fn Inventory.fit(self, offered: Items) -> Items {
   claim result.is_empty() == every item, _ in offered { not @has_room_for(item) }
   claim every item, count in offered {
     if count_of(result, item) < count { @is_full_of(item, after: result) }
+  }
+
+  // An item gets a free slot only once each listed item before it has been taken in full.
+  claim every first, count in offered {
+    every second, _ in offered {
+      if comes_before(offered, first, second)
+          and @stacks.has(first)
+          and @takes_a_slot(second, result) {
+        count_of(result, first) == count
+      }
+    }
   }
 
   var taken: Items = Map(), free_slots = @free_slots
@@ -66,6 +77,10 @@ pub spec fn Inventory.has_room_for(self, item: Text) -> Bool {
 pub spec fn Inventory.is_full_of(self, item: Text, after: Items) -> Bool {
   stacking = @stacks.get(item) else return true
   @slots_for(after) == @free_slots and fills_its_stacks(stacking, count_of(after, item))
+}
+
+pub spec fn Inventory.takes_a_slot(self, item: Text, items: Items) -> Bool {
+  @stacks.get(item) is some(stacking) and count_of(items, item) > stacking.room
 }
 
 spec fn Inventory.slots_for(self, items: Items) -> Int {

@@ -13,10 +13,23 @@ pub fn count_of(items: Items, item: Text) -> Int {
   items.get(item) else 0
 }
 
+pub spec fn comes_before(items: Items, first: Text, second: Text) -> Bool {
+  keys = items.keys()
+  any j in 0..keys.size {
+    keys[j] == second and any i in 0..j { keys[i] == first }
+  }
+}
+
 // Keeps the order of `granted`, which decides what gets the free slots first.
 pub fn minus(granted: Items, claimed: Items) -> Items {
   claim every item: Text {
     count_of(result, item) == max(count_of(granted, item) - count_of(claimed, item), 0)
+  }
+
+  claim every first, _ in result {
+    every second, _ in result {
+      if comes_before(granted, first, second) { comes_before(result, first, second) }
+    }
   }
 
   var left: Items = Map()

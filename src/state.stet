@@ -7,7 +7,7 @@ import server/store
 import ./eligibility
 import ./history { Fact, Report }
 import ./inventory { Inventory }
-import ./items { count_of, Items }
+import ./items { comes_before, count_of, Items }
 import ./mailings { Mailing }
 import ./names { ClaimId, MailingId, PlayerId, Stat }
 import ./refusal { Refusal }
@@ -250,6 +250,17 @@ pub fn State.collect(
   claim if is_new and succeeds {
     every item: Text {
       if @left_of(player, id, item) > 0 { inventory.is_full_of(item, after: result.items) }
+    }
+  }
+
+  // Free slots go to the attachments in the mailing's order.
+  claim if is_new and succeeds and @mailings.row(id) is some(posted) {
+    every first: Text, second: Text {
+      if comes_before(posted.mailing.items, first, second)
+          and inventory.stacks.has(first)
+          and inventory.takes_a_slot(second, result.items) {
+        @left_of(player, id, first) <= 0
+      }
     }
   }
 
