@@ -14,7 +14,8 @@
 
 ## Rules that must always hold
 1. A player never claims more of an item than the mailing granted.
-2. An unconfirmed claim is repeated with the same identifier and contents.
+2. An unconfirmed claim is repeated with the same identifier and contents. No two of a player's
+   claims have the same identifier.
 3. Eligibility depends on the mailing's stated date, whenever the player logs in.
 4. A new claim fits the player's free slots and stack sizes, and what doesn't fit stays in the
    mailbox.

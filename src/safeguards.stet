@@ -49,6 +49,14 @@ pub State is saved_state.Stored {
     kept_claims = tx.keeps_rule("a claim stays as it is until it's confirmed", claims_are_fixed)
     proved require kept_claims
 
+    ids_are_new = after.unconfirmed.all_changes(before.unconfirmed, (player, _, later) => {
+      made = later else return true
+      not after.confirmed.has((player, made.id))
+    })
+
+    kept_ids = tx.keeps_rule("a new claim never has the id of a confirmed one", ids_are_new)
+    proved require kept_ids
+
     receipts_are_fixed = after.confirmed.all_old_rows(before.confirmed, _ => false)
     kept_receipts = tx.keeps_rule("a confirmation is never forgotten", receipts_are_fixed)
     proved require kept_receipts

@@ -246,6 +246,10 @@ pub fn State.collect(
     }
   }
 
+  claim if is_new and succeeds {
+    result.id == new_id and (old self).confirmed.row((player, new_id)) is none
+  }
+
   // It takes all that fits.
   claim if is_new and succeeds {
     every item: Text {
@@ -294,6 +298,9 @@ pub fn State.collect(
   if left.is_empty() { fail Refusal.nothing_left }
   taken = inventory.fit(left)
   if taken.is_empty() { fail Refusal.no_room }
+
+  // A game server would take a reused id for a claim that it had already granted.
+  if @confirmed.has((player, new_id)) { panic("a new claim's id has been used before") }
 
   made = Claim { id: new_id, mailing: id, items: taken }
   total = items.plus(claimed, taken)
@@ -345,14 +352,23 @@ spec fn State.has_leftovers(self, player: PlayerId, id: MailingId) -> Bool {
 
 // Confirmed claims are kept, so that a repeated confirmation can be told from a mistaken one.
 pub fn State.confirm(edit self, player: PlayerId, id: ClaimId) {
-  // Only a claim's own id ends it.
-  claim if (old self).unconfirmed.row(player) is some(pending) and pending.id != id {
-    identical(self, old self)
+  // A claim's own id ends it. Any other changes nothing, and is accepted only as a repeat.
+  claim if (old self).unconfirmed.row(player) is some(pending) and pending.id == id {
+    succeeds and @unconfirmed.row(player) is none and @confirmed.row((player, id)) == pending
+  } else if (old self).confirmed.row((player, id)) is not none {
+    succeeds and identical(self, old self)
+  } else {
+    fails Refusal.no_such_claim and identical(self, old self)
   }
 
-  if @confirmed.has((player, id)) { return }
-  pending = @unconfirmed.get(player) else fail Refusal.no_such_claim
-  if pending.id != id { fail Refusal.no_such_claim }
-  @confirmed.insert((player, id), pending)
-  @unconfirmed.remove(player)
+  claim identical(self, State { ..old self, unconfirmed: @unconfirmed, confirmed: @confirmed })
+  claim @unconfirmed.differs_only_at((old self).unconfirmed, player)
+  claim @confirmed.differs_only_at((old self).confirmed, (player, id))
+
+  if @unconfirmed.get(player) is some(pending) and pending.id == id {
+    @confirmed.insert((player, id), pending)
+    @unconfirmed.remove(player)
+  } else if not @confirmed.has((player, id)) {
+    fail Refusal.no_such_claim
+  }
 }

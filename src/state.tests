@@ -94,8 +94,9 @@ fn State.force_claim(
   mailing: MailingId,
   count: items.Count,
   total: items.Count,
+  id: ClaimId = "second",
 ) {
-  @unconfirmed.put(player, Claim { id: "second", mailing, items: potions(count) })
+  @unconfirmed.put(player, Claim { id, mailing, items: potions(count) })
   @claimed.put((player, mailing), Claimed { items: potions(total) })
 }
 
@@ -113,6 +114,11 @@ test "no change can replace or drop a claim" {
   expect not is_allowed(state => state.force_claim("ann", "gift", count: 1, total: 11))
   expect not is_allowed(state => state.unconfirmed.remove("ann"))
   expect not is_allowed(state => state.confirmed.remove(("bo", "first")))
+}
+
+test "no change can reuse the id of one of the player's confirmed claims" {
+  expect not is_allowed(state => state.force_claim("bo", "gift", count: 1, total: 11, id: "first"))
+  expect is_allowed(state => state.force_claim("cy", "gift", count: 1, total: 1, id: "first"))
 }
 
 test "no change can alter a mailing, undo a recall or forget a fact" {
