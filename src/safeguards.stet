@@ -1,5 +1,5 @@
 // The rules that every change to the stored data has to follow. Each is proved of the commands, and
-// is also checked before a change is saved.
+// all but the last are also checked before a change is saved.
 part of state
 
 pub State is saved_state.Stored {
@@ -11,6 +11,14 @@ pub State is saved_state.Stored {
 
     kept_mailings = tx.keeps_rule("a mailing can only be recalled, for good", mailings_are_fixed)
     proved require kept_mailings
+
+    ids_match = after.mailings.all_changes(before.mailings, (id, earlier, later) => {
+      posted = later else return true
+      earlier is not none or posted.mailing.id == id
+    })
+
+    kept_keys = tx.keeps_rule("a new mailing is stored under its own id", ids_match)
+    proved require kept_keys
 
     facts_are_fixed = after.facts.all_changes(before.facts, (_, _, later) => later is not none)
     kept_facts = tx.keeps_rule("a fact is never forgotten", facts_are_fixed)
@@ -32,11 +40,28 @@ pub State is saved_state.Stored {
       made = later else return true
       was = before.claimed_by(player, made.mailing)
       total = after.claimed_by(player, made.mailing)
-      every item, count in made.items { count_of(total, item) == count_of(was, item) + count }
+      not made.items.is_empty()
+        and every item, count in made.items { count_of(total, item) == count_of(was, item) + count }
     })
 
-    kept_counts = tx.keeps_rule("each claim is added to its player's total", claims_are_counted)
+    kept_counts = tx.keeps_rule("each claim adds to its player's total", claims_are_counted)
     proved require kept_counts
+
+    // Otherwise items could leave a mailbox without ever reaching a game server.
+    totals_have_claims = after.claimed.all_changes(
+      before.claimed,
+      ((player, id), earlier, later) => {
+        made = after.unconfirmed.get(player) else return false
+        was = earlier?.items else Map()
+        total = later?.items else Map()
+        made.mailing == id and not before.unconfirmed.has(player) and every item, count in total {
+          count == count_of(was, item) + count_of(made.items, item)
+        }
+      },
+    )
+
+    kept_items = tx.keeps_rule("a total only grows by what a new claim holds", totals_have_claims)
+    proved require kept_items
 
     claims_are_fixed = after.unconfirmed.all_changes(
       before.unconfirmed,
@@ -60,6 +85,28 @@ pub State is saved_state.Stored {
     receipts_are_fixed = after.confirmed.all_old_rows(before.confirmed, _ => false)
     kept_receipts = tx.keeps_rule("a confirmation is never forgotten", receipts_are_fixed)
     proved require kept_receipts
+
+    receipts_have_claims = after.confirmed.all_changes(
+      before.confirmed,
+      ((player, id), _, later) => {
+        receipt = later else return true
+        receipt.id == id
+          and before.unconfirmed.get(player) == receipt
+          and not after.unconfirmed.has(player)
+      },
+    )
+
+    kept_endings = tx.keeps_rule("a confirmation ends an unconfirmed claim", receipts_have_claims)
+    proved require kept_endings
+
+    // This one isn't checked as the server runs, since it would read the player's history again.
+    if not tx.skips_proof {
+      proved require every player: PlayerId {
+        if before.unconfirmed.row(player) is none and after.unconfirmed.row(player) is some(made) {
+          before.offers(player, made.mailing, tx.now)
+        }
+      }
+    }
   }
 }
 

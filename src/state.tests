@@ -67,11 +67,12 @@ test "a recall makes room for another mailing" {
 
 fn potions(count: items.Count) -> Items { Map.of_pairs([("potion", count)]) }
 
-// Returns whether the rules allow an edit. Before it, "gift" is open, "old" is recalled, Ann has an
-// unconfirmed claim on 10 of the gift's 25 potions, and Bo has a confirmed one.
+// Returns whether the rules allow an edit. Before it, "gift" and "other" are open, "old" is
+// recalled, Ann has an unconfirmed claim on 10 of the gift's 25 potions, and Bo has a confirmed
+// one.
 fn is_allowed(make_edit: fn(edit State) fails Refusal) -> Bool {
   var before = State {}
-  for id in ["gift", "old"] { before.post(for_everyone(id)) }
+  for id in ["gift", "other", "old"] { before.post(for_everyone(id)) }
   before.recall("old")
   stacks: Map<names.ItemId, inventory.Stacking> =
     Map.of_pairs([("potion", inventory.Stacking { stack_size: 10 })])
@@ -114,6 +115,48 @@ test "no change can replace or drop a claim" {
   expect not is_allowed(state => state.force_claim("ann", "gift", count: 1, total: 11))
   expect not is_allowed(state => state.unconfirmed.remove("ann"))
   expect not is_allowed(state => state.confirmed.remove(("bo", "first")))
+}
+
+test "no change can take items from a mailbox without a claim that holds them" {
+  for player in ["ann", "bo"] {
+    expect not is_allowed(state => state.claimed.put((player, "gift"), Claimed {
+      items: potions(20),
+    }))
+  }
+
+  expect not is_allowed(state => {
+    state.force_claim("bo", "gift", count: 1, total: 11)
+    state.claimed.put(("bo", "gift"), Claimed {
+      items: Map.of_pairs([("potion", 11), ("sword", 1)]),
+    })
+  })
+
+  expect not is_allowed(state => {
+    state.force_claim("cy", "gift", count: 1, total: 1)
+    state.claimed.put(("cy", "other"), Claimed { items: potions(1) })
+  })
+}
+
+test "no change can hold up a player's gifts with an empty claim" {
+  expect not is_allowed(state => {
+    state.unconfirmed.put("bo", Claim { id: "second", mailing: "gift", items: Map() })
+  })
+}
+
+test "no change can confirm a claim that wasn't made, or that's left standing" {
+  first = Claim { id: "first", mailing: "gift", items: potions(10) }
+  expect not is_allowed(state => state.confirmed.put(("cy", "first"), first))
+  expect not is_allowed(state => state.confirmed.put(("ann", "first"), first))
+  expect not is_allowed(state => {
+    state.confirm("ann", "first")
+    state.confirmed.put(("ann", "second"), first)
+  })
+}
+
+test "no change can store a mailing under another's id" {
+  posted = Posted { status: :open, mailing: for_everyone("new") }
+  expect is_allowed(state => state.mailings.put("new", posted))
+  expect not is_allowed(state => state.mailings.put("newer", posted))
 }
 
 test "no change can reuse the id of one of the player's confirmed claims" {
