@@ -18,10 +18,18 @@ pub fn Tokens.from_env() -> Tokens {
   Tokens { staff, game_servers }
 }
 
-// The name comes with the token, and is for the log.
-pub data Caller { name: Text, role: Role }
+// Only this module can make one. The name comes with the token, and is for the log.
+pub type Caller { pub readonly name: Text, pub readonly role: Role }
 
 pub fn Tokens.identify(self, socket: net.Conn, token: Str) -> auth_throttle.Outcome<Caller> {
+  // A caller has a role only if their token was found among that role's.
+  claim if result is :valid(caller) {
+    any auth_throttle.verify_token_text(_, tried, among) returned :valid(_) {
+      tried == token
+        and identical(among, if caller.role is :staff { @staff } else { @game_servers })
+    }
+  }
+
   // Game servers come first, so that their many connections don't count as wrong tries.
   if auth_throttle.verify_token_text(socket, token, @game_servers) is :valid(name) {
     return :valid(Caller { name, role: :game_server })

@@ -1,13 +1,58 @@
 // Carries out each request. A write returns once it's on disk, and a read sees only what's on disk.
 import error
 import server/rules
+import server/saved_state
 import server/store
 import ./access { Caller }
 import ./protocol { Collection, Confirmation, error_reply, Reply, Request }
 import ./refusal { Refusal }
-import ./state { database }
+import ./state { Claim, database, State }
 
 pub fn respond(caller: Caller, request: Request) -> Reply {
+  // **Roles.** The state is reached only for the right role, and with what the request said.
+  claim before State.post(_, mailing) {
+    caller.role is :staff and request is :post(sent) and identical(mailing, sent)
+  }
+
+  claim before State.recall(_, id) {
+    caller.role is :staff and request is :recall(sent) and id == sent.id
+  }
+
+  claim before State.listing(_, after) {
+    caller.role is :staff and request is :list(sent) and after == sent.after
+  }
+
+  claim before State.record_all(_, reports) {
+    caller.role is :game_server and request is :record(sent) and reports == sent.facts
+  }
+
+  claim before State.mailbox(_, player, after, _) {
+    caller.role is :game_server
+      and request is :login(sent)
+      and player == sent.player
+      and after == sent.after
+  }
+
+  claim before State.collect(_, player, id, inventory, _, _) {
+    caller.role is :game_server
+      and request is :collect(sent)
+      and player == sent.player
+      and id == sent.mailing
+      and identical(inventory, sent.inventory)
+  }
+
+  claim before State.confirm(_, player, id) {
+    caller.role is :game_server
+      and request is :confirm(sent)
+      and player == sent.player
+      and id == sent.id
+  }
+
+  // A failure is never passed off as a success.
+  claim if result is not :error(_) {
+    any run(_, _) returned reply { identical(reply, result) }
+  }
+
   run(caller, request) catch e {
     match e {
       Refusal(refusal) => error_reply(refusal.name, refusal.message)
@@ -20,6 +65,24 @@ pub fn respond(caller: Caller, request: Request) -> Reply {
 }
 
 fn run(caller: Caller, request: Request) -> Reply {
+  // **Acknowledging.** A write is answered only once the store has saved it.
+  claim if succeeds and request is not (:list(_) | :login(_)) {
+    saved_state.Database.change returned _
+  }
+
+  claim if succeeds and result is :claimed(made) {
+    any saved_state.Database<State>.change<Claim>(_, _) returned saved { identical(saved, made) }
+  }
+
+  // A write from the right role always gets as far as the store.
+  claim match request {
+    :post(_) | :recall(_) => if caller.role is :staff { saved_state.Database.change called }
+    :record(_) | :collect(_) | :confirm(_) => if caller.role is :game_server {
+      saved_state.Database.change called
+    }
+    :list(_) | :login(_) => saved_state.Database.change never called
+  }
+
   if not caller.role.may_send(request) { fail Refusal.forbidden }
 
   match request {

@@ -9,8 +9,14 @@ import server/listener
 import server/saved_state
 import server/saved_state_disk
 import ./access { Tokens }
+import ./commands
 import ./state { database }
 import ./talk
+
+// There's no way to the data that skips a connection's token or its role.
+claim never uses commands.respond except [talk.handle_connection]
+claim never uses saved_state.Database.change except [commands.respond]
+claim never uses saved_state.Database.state except [commands.respond]
 
 data Options is cli.Cli {
   listen: net.Address,  // where staff and game servers connect

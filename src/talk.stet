@@ -17,6 +17,11 @@ pub const options: listener.Options = listener.Options {
 }
 
 pub fn handle_connection(edit connection: listener.Connection, tokens: Tokens) {
+  // Each request is run as the caller whose token began this connection.
+  claim before commands.respond(caller, _) {
+    any Tokens.identify(_, _, _) returned :valid(known) { identical(known, caller) }
+  }
+
   connection.mark_idle()
   caller = match sign_in(edit connection, tokens) {
     :valid(known) => known
