@@ -25,7 +25,8 @@
 
 ## Other rules
 - Posting the same mailing again does nothing, even after a recall. Its id can never be used for a
-  different one.
+  different one. If only the order of its items differs, it counts as the same, and the first order
+  stands.
 - Mailings don't expire. Staff recall old ones to stay under the limit on open mailings.
 - A fact can't be corrected or removed. One that's dated in the future counts only for mailings
   whose date is at least as late.

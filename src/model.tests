@@ -5,139 +5,195 @@ import ./inventory { Inventory, Stacking }
 import ./items { Items }
 import ./mailings { Condition, Mailing }
 import ./refusal { Refusal }
-import ./state { State }
+import ./state { Claim, Mail, State }
 
-type Player = ann | bo
-type Gift = first | second
+type Player = ann | anna | bo  // One name begins with another, so their keys are neighbors.
+type Gift = first | second | third
+type Stat = level | rank
+type Item = potion | sword
 type Small = Int where 0 <= it <= 3
 type Few = Int where 1 <= it <= 3
 
-// A mailing of 7 potions and 2 swords, for those whose level was in a range.
-data Offer { gift: Gift, date: Small, since: Small, least: Small, most: Small }
-data Bag { free_slots: Small, stack_size: Few, room: Small }
+data Test { stat: Stat, least: Small?, most: Small?, since: Small? }
+type Tests = List<Test> where it.size <= 2
+
+// A mailing of 7 potions and 2 swords, for those who pass the tests.
+data Offer { date: Small, tests: Tests, swords_first: Bool = false }
+
+data Event { player: Player, stat: Stat, value: Small, time: Small }
+type Events = List<Event> where it.size <= 4
+
+data Pile { stack_size: Few, room: Small }
+data Bag { free_slots: Small, potions: Pile?, swords: Pile? }
 
 type Step =
-  | post(Offer)
+  | post(Gift, Offer)
   | recall(Gift)
-  | record(player: Player, level: Small, time: Small)
+  | record(Events)
   | collect(Player, Gift, Bag)
   | confirm(Player)
   | confirm_again(Player)
   | tick
 
+// `items` has an entry for each single potion or sword.
 data ModelClaim {
   id: Text,
   player: Player,
-  gift: Gift,
-  potions: Int,
-  swords: Int,
+  gift: Text,
+  items: List<Item>,
   is_confirmed: Bool = false,
 }
 
 type Model {
   now: Int = 2,
-  offers: List<Offer> = [],
-  recalled: List<Gift> = [],
-  levels: List<(Player, Int, Int)> = [],
+  offers: Map<Text, Offer> = Map(),
+  recalled: List<Text> = [],
+  events: List<Event> = [],
   claims: List<ModelClaim> = [],
 }
 
-// Returns the potions and swords that the player can still claim.
-fn Model.left(self, player: Player, gift: Gift) -> (Int, Int) {
-  offer = @offers.first_where(offer => offer.gift == gift) else return (0, 0)
-  qualifies = @levels.any(((who, level, time)) => {
-    who == player and offer.least <= level <= offer.most and offer.since <= time <= offer.date
+fn Offer.granted(self) -> List<(Item, Int)> {
+  if @swords_first { [(:sword, 2), (:potion, 7)] } else { [(:potion, 7), (:sword, 2)] }
+}
+
+fn Model.is_offered(self, player: Player, gift: Str) -> Bool {
+  offer = @offers.get(gift) else return false
+  events = @events.filter(event => event.player == player and event.time <= offer.date)
+  qualifies = not events.is_empty() and offer.tests.all(it => {
+    events.any(event => {
+      event.stat == it.stat
+        and (it.least else 0) <= event.value <= (it.most else 3)
+        and event.time >= (it.since else 0)
+    })
   })
 
-  if not qualifies or @now < offer.date or @recalled.has(gift) { return (0, 0) }
-  made = @claims.filter(made => made.player == player and made.gift == gift)
-  (7 - made.sum(it => it.potions), 2 - made.sum(it => it.swords))
+  qualifies and @now >= offer.date and not @recalled.has(gift)
+}
+
+// Returns what the player can still claim, in the mailing's order.
+fn Model.left(self, player: Player, gift: Str) -> List<(Item, Int)> {
+  if not @is_offered(player, gift) { return [] }
+  taken = @claims.filter(it => it.player == player and it.gift == gift).flat_map(it => it.items)
+  @offers[gift].granted()
+    .map(((item, count)) => (item, count - taken.count(other => other == item)))
+    .filter(((_, count)) => count != 0)
 }
 
 fn Model.unconfirmed(self, player: Player) -> ModelClaim? {
   @claims.first_where(made => made.player == player and not made.is_confirmed)
 }
 
-fn Model.collect(edit self, player: Player, gift: Gift, bag: Bag, id: Str) -> ModelClaim? {
-  if @unconfirmed(player) is some(earlier) { return earlier }
-  (potions_left, swords_left) = @left(player, gift)
-  var potions = 0, slots: Int = bag.free_slots, room: Int = bag.room
-  while potions < potions_left and (room > 0 or slots > 0) {
-    if room == 0 {
-      slots -= 1
-      room = bag.stack_size
-    }
+fn Bag.pile(self, item: Item) -> Pile? {
+  if item is :potion { @potions } else { @swords }
+}
 
-    room -= 1
-    potions += 1
+fn Model.collect(edit self, player: Player, gift: Str, bag: Bag, id: Str) -> ModelClaim {
+  if @unconfirmed(player) is some(earlier) { return earlier }
+  if not @is_offered(player, gift) { fail Refusal.no_such_mail }
+  left = @left(player, gift)
+  if left.is_empty() { fail Refusal.nothing_left }
+
+  var taken = List<Item>(), slots: Int = bag.free_slots
+  for (item, count) in left {
+    pile = bag.pile(item) else continue
+    var room: Int = pile.room
+    for _ in 0..count {
+      if room == 0 {
+        if slots == 0 { break }
+        slots -= 1
+        room = pile.stack_size
+      }
+
+      room -= 1
+      taken.push(item)
+    }
   }
 
-  made = ModelClaim { id, player, gift, potions, swords: min(swords_left, slots) }
-  if made.potions + made.swords == 0 { return none }
+  if taken.is_empty() { fail Refusal.no_room }
+  made = ModelClaim { id, player, gift, items: taken }
   @claims.push(made)
   made
 }
 
-fn counts(items: Items) -> (Int, Int) { (items.get("potion") else 0, items.get("sword") else 0) }
+// ## Translating to the real types
 
-fn Offer.mailing(self) -> Mailing {
+fn as_items(counts: [(Item, Int)]) -> Items {
+  var items: Items = Map()
+  for (item, count) in counts { items[item.name] = count }
+  items
+}
+
+fn ModelClaim.real(self) -> Claim {
+  counts = @items.chunks_by(item => item).map(run => (run[0], run.size))
+  Claim { id: @id, mailing: @gift, items: as_items(counts) }
+}
+
+fn Offer.mailing(self, id: Str) -> Mailing {
   Mailing {
-    id: @gift.name,
+    id,
     subject: "Sorry",
-    items: Map.of_pairs([("potion", 7), ("sword", 2)]),
+    items: as_items(@granted()),
     as_of: Moment.from_seconds(@date),
-    conditions: [
-      Condition {
-        stat: "level",
-        at_least: @least,
-        at_most: @most,
-        since: Moment.from_seconds(@since),
-      },
-    ],
+    conditions: @tests.map(it => Condition {
+      stat: it.stat.name,
+      at_least: it.least,
+      at_most: it.most,
+      since: it.since.map(time => Moment.from_seconds(time)),
+    }),
   }
 }
 
+fn Event.report(self) -> Report {
+  Report { player: @player.name, stat: @stat.name, value: @value, at: Moment.from_seconds(@time) }
+}
+
 fn Bag.inventory(self) -> Inventory {
-  Inventory {
-    free_slots: @free_slots,
-    stacks: Map.of_pairs([
-      ("sword", Stacking { stack_size: 1 }),
-      ("potion", Stacking { stack_size: @stack_size, room: @room }),
-    ]),
+  var inventory = Inventory { free_slots: @free_slots, stacks: Map() }
+  for item in Item.all {
+    pile = @pile(item) else continue
+    inventory.stacks[item.name] = Stacking { stack_size: pile.stack_size, room: pile.room }
+  }
+
+  inventory
+}
+
+// ## Comparing
+
+fn post(edit state: State, edit model: Model, id: Str, offer: Offer) {
+  if model.offers.get(id) is some(earlier) {
+    if (earlier.date, earlier.tests) == (offer.date, offer.tests) {
+      state.post(offer.mailing(id))
+    } else {
+      expect state.post(offer.mailing(id)) fails Refusal.id_in_use
+    }
+  } else if offer.tests.any(
+    it => (it.since else 0) > offer.date or (it.least else 0) > (it.most else 3)
+  ) {
+    expect state.post(offer.mailing(id)) fails Refusal.impossible
+  } else {
+    state.post(offer.mailing(id))
+    model.offers[id] = offer
   }
 }
 
 fn take_step(edit state: State, edit model: Model, step: Step, new_id: Str) {
   match step {
-    :post(offer) => if model.offers.any(other => other.gift == offer.gift and other != offer) {
-      expect state.post(offer.mailing()) fails Refusal.id_in_use
-    } else if offer.since > offer.date or offer.least > offer.most {
-      expect state.post(offer.mailing()) fails Refusal.impossible
-    } else {
-      state.post(offer.mailing())
-      model.offers.push(offer)
-    }
-    :recall(gift) => if model.offers.any(offer => offer.gift == gift) {
+    :post(gift, offer) => post(edit state, edit model, gift.name, offer)
+    :recall(gift) => if model.offers.has(gift.name) {
       state.recall(gift.name)
-      model.recalled.push(gift)
+      model.recalled.push(gift.name)
     } else {
       expect state.recall(gift.name) fails Refusal.no_such_mailing
     }
-    :record(player, level, time) => {
-      at = Moment.from_seconds(time)
-      state.record_all([Report { player: player.name, stat: "level", value: level, at }])
-      model.levels.push((player, level, time))
+    :record(events) => {
+      state.record_all(events.map(event => event.report()))
+      model.events.extend(events)
     }
     :collect(player, gift, bag) => {
-      expected = model.collect(player, gift, bag, new_id)
       now = Moment.from_seconds(model.now)
-      made = state.collect(player.name, gift.name, bag.inventory(), now, new_id) catch _ {
-        expect expected is none
-        return
-      }
-
-      expect (made.id, made.mailing, counts(made.items))
-        == expected.map(it => (it.id, Text(it.gift.name), (it.potions, it.swords)))
+      expected = outcome(() => model.collect(player, gift.name, bag, new_id).real())
+      expect outcome(() => state.collect(player.name, gift.name, bag.inventory(), now, new_id))
+        == expected
     }
     :confirm(player) => for edit made in model.claims {
       if made.player == player {
@@ -156,23 +212,56 @@ fn take_step(edit state: State, edit model: Model, step: Step, new_id: Str) {
   }
 }
 
-test "the mailboxes agree with a plain model" (steps: List<Step>) {
+type Outcome = claimed(Claim) | refused(Refusal)
+
+fn outcome(collect: fn() -> Claim fails Refusal) -> Outcome {
+  :claimed(collect() catch refusal { return :refused(refusal) })
+}
+
+// Reads every page of the player's mail.
+fn check_mailbox(state: State, model: Model, player: Player) {
+  expected = model.offers.keys().sorted().filter_map(id => {
+    left = model.left(player, id)
+    if left.is_empty() { return none }
+    Mail { id, subject: "Sorry", body: "", items: as_items(left) }
+  })
+
+  now = Moment.from_seconds(model.now)
+  var page = state.mailbox(player.name, none, now), seen = 0
+  loop {
+    expect page.unconfirmed == model.unconfirmed(player).map(made => made.real())
+    expect page.mail == expected[seen..].first_items(50)
+    seen += page.mail.size
+    expect (page.next is none) == (seen == expected.size)
+    if page.next is none { break }
+    page = state.mailbox(player.name, page.next, now)
+  }
+}
+
+// The fillers are for everyone, and their ids come between "first" and "second".
+fn compare(steps: [Step], fillers: Int) {
+  var state = State.new(), model = Model {}
+  for n in 0..fillers {
+    post(edit state, edit model, "gift-{n}", Offer { date: 2, tests: [] })
+  }
+
   // Without these, few runs would get as far as a claim.
   opening: List<Step> = [
-    :post(Offer { gift: :first, date: 2, since: 1, least: 1, most: 2 }),
-    :record(:ann, 1, 2),
+    :post(:first, Offer { date: 2, tests: [Test { stat: :level, least: 1, most: 2, since: 1 }] }),
+    :record([Event { player: :ann, stat: :level, value: 1, time: 2 }]),
   ]
 
-  var state = State.new(), model = Model {}
   for index, step in opening + steps {
     take_step(edit state, edit model, step, "claim-{index}")
-    for player in Player.all {
-      mailbox = state.mailbox(player.name, none, Moment.from_seconds(model.now))
-      expect mailbox.unconfirmed?.id == model.unconfirmed(player)?.id
-      expect mailbox.mail.map(mail => ("{mail.id}", counts(mail.items)))
-        == Gift.all
-          .filter(gift => model.left(player, gift) != (0, 0))
-          .map(gift => (Text(gift.name), model.left(player, gift)))
-    }
+    for player in Player.all { check_mailbox(state, model, player) }
   }
+}
+
+test "the mailboxes agree with a plain model" (steps: List<Step>) { compare(steps, fillers: 0) }
+
+type ShortRun = List<Step> where it.size <= 12
+
+test "they agree when gifts come and go around the end of a page" (steps: ShortRun) {
+  second: List<Step> = [:post(:second, Offer { date: 2, tests: [], swords_first: true })]
+  compare(second + steps, fillers: 49)
 }
