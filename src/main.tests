@@ -103,6 +103,10 @@ const recall = `{"op":"recall","id":"gift"}`
 const whole_gift = `{"reply":"mailbox","mail":[`
   + `{"id":"gift","subject":"Sorry","body":"","items":{"potion":25,"sword":1}}]}`
 
+const gift_listing = `{"reply":"mailings","mailings":[{"status":"open","mailing":{"id":"gift",`
+  + `"subject":"Sorry","body":"","items":{"potion":25,"sword":1},`
+  + `"as_of":"2020-06-01T00:00:00.000Z","conditions":[{"stat":"level","at_least":30}]}}]}`
+
 // ## Posting
 
 test "a mailing can be posted again, but never changed, even after a power failure" {
@@ -181,6 +185,40 @@ test "a mailing whose date is still to come appears on that date" {
   })
 }
 
+test "a client can follow `next` to the second page of mail, and of mailings" {
+  with_gift(() => {
+    for n in 10..60 { expect send("staff", gift.replace("gift", "a{n}")) == ok }
+
+    expect login("ann").ends_with(`],"next":"a59"}`)
+    expect send("game", `{"op":"login","player":"ann","after":"a59"}`) == whole_gift
+    expect send("staff", `{"op":"list"}`).ends_with(`],"next":"a59"}`)
+    expect send("staff", `{"op":"list","after":"a59"}`) == gift_listing
+  })
+}
+
+test "a game server can't tell that a mailing exists before its date" {
+  with_gift(() => {
+    // The page is full, so a `next` would give the secret away too.
+    for n in 10..59 { expect send("staff", gift.replace("gift", "a{n}")) == ok }
+
+    probes: List<Text> = [
+      `{"op":"login","player":"ann"}`,
+      `{"op":"login","player":"ann","after":"gift"}`,
+      collect("ann", 0).replace("gift", "secret"),
+      collect("ann", 9).replace("gift", "secret"),
+      collect("stranger", 9).replace("gift", "secret"),
+      confirm("ann", `{"id":"secret"}`),
+      gift.replace("gift", "secret"),
+      recall.replace("gift", "secret"),
+      `{"op":"list"}`,
+    ]
+
+    without_it = probes.map(probe => send("game", probe))
+    expect send("staff", gift.replace("gift", "secret").replace("2020", "2120")) == ok
+    expect probes.map(probe => send("game", probe)) == without_it
+  })
+}
+
 // ## Claiming
 
 test "a gift is claimed in parts, and the leftovers stay in the mailbox" {
@@ -255,6 +293,31 @@ test "game servers that collect for one player at once all get the same claim" {
   })
 }
 
+test "game servers that race to collect and confirm share out the gift exactly once" {
+  with_gift(() => {
+    for i in 0..3 { sign_in("game-{i}", game_token) }
+    seen = simulate(only: [], () => tasks.map_index(3, i => collect_everything("game-{i}")))
+
+    claims = Set.of(seen.flat_map(replies => replies)).keys()
+    expect claims.map(reply => reply.cut_text(`"items":`).1 else "").sorted()
+      == [`{"potion":10}}`, `{"potion":10}}`, `{"potion":5}}`, `{"sword":1}}`]
+    expect login("ann") == empty_mailbox
+  })
+}
+
+// Collects for Ann, one slot at a time, and returns the claims that this connection was sent.
+fn collect_everything(connection: Str) -> List<Text> {
+  var claims = List<Text>()
+  for _ in 0..5 {
+    reply = send(connection, collect("ann", 1))
+    if error_code(reply) == "nothing_left" { break }
+    expect send(connection, confirm("ann", reply)) == ok
+    claims.push(reply)
+  }
+
+  claims
+}
+
 // ## Recalling
 
 test "a recall takes back what's unclaimed, and leaves a claim that was already made" {
@@ -277,12 +340,9 @@ test "staff can list the mailings, and see which are recalled" {
   with_server(() => {
     expect error_code(send("staff", recall)) == "no_such_mailing"
     expect send("staff", gift) == ok
-    listing = `{"reply":"mailings","mailings":[{"status":"open","mailing":{"id":"gift",`
-      + `"subject":"Sorry","body":"","items":{"potion":25,"sword":1},`
-      + `"as_of":"2020-06-01T00:00:00.000Z","conditions":[{"stat":"level","at_least":30}]}}]}`
-    expect send("staff", `{"op":"list"}`) == listing
+    expect send("staff", `{"op":"list"}`) == gift_listing
     expect send("staff", recall) == ok
-    expect send("staff", `{"op":"list"}`) == listing.replace("open", "recalled")
+    expect send("staff", `{"op":"list"}`) == gift_listing.replace("open", "recalled")
   })
 }
 
@@ -301,10 +361,13 @@ test "a claim that races a recall is either refused or kept" {
 // ## Access
 
 test "a connection that doesn't begin with a valid token is closed, and runs nothing" {
-  first_line = each(gift, hello(""), hello("sam"), hello("{staff_token}0"))
+  first_line = each(gift, hello(""), hello("sam"), hello("{staff_token}0"), hello(game_token[..20]))
   with_server(() => {
     reply = write_bytes("stranger", "{first_line}\n{gift}\n", 1s)
-    expect error_code(reply.bytes().utf8_lossy()) == "unauthorized"
+
+    // The reply is the same for every guess, so it says nothing about the real tokens.
+    expect reply.bytes().utf8_lossy().trim_end()
+      == `{"reply":"error","code":"unauthorized","message":"begin with a valid token"}`
     expect reply.is_closed()
     expect send("staff", gift.replace("25", "26")) == ok
   })
@@ -388,6 +451,30 @@ test "whatever fails, a recall or a fact that was acknowledged is kept" {
     reconnect()
     if recorded == ok { expect login("cy").contains(`"id":"other"`) }
     if recalled == ok { expect login("ann") == whole_gift.replace("gift", "other") }
+  })
+}
+
+test "whatever fails, a mailing that was acknowledged is kept" {
+  with_server(() => {
+    posted = simulate(() => send("staff", gift))
+
+    reconnect()
+    listed = send("staff", `{"op":"list"}`)
+    expect listed == gift_listing
+      or (posted != ok and listed == `{"reply":"mailings","mailings":[]}`)
+  })
+}
+
+test "whatever fails, a batch of facts is saved whole or not at all" {
+  fact = `{"player":"cy","stat":"level","value":30,"at":"2020-06-01T00:00:00Z"}`
+  batch = `{"op":"record","facts":[FACTS]}`.replace("FACTS", "{fact},{fact.replace("cy", "di")}")
+  with_gift(() => {
+    recorded = simulate(() => send("game", batch))
+
+    reconnect()
+    mailboxes = (login("cy"), login("di"))
+    expect mailboxes == (whole_gift, whole_gift)
+      or (recorded != ok and mailboxes == (empty_mailbox, empty_mailbox))
   })
 }
 
