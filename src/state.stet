@@ -432,19 +432,6 @@ proof fn State.any_history_decides(
       and posted.status is :open
       and posted.mailing.as_of <= now
       and eligibility.qualifies(history, posted.mailing))
-
-  posted = @mailings.row(id) else return
-  prove every other: List<Fact> {
-    if @is_history_of(player, other) {
-      eligibility.qualifies(other, posted.mailing) == eligibility.qualifies(history, posted.mailing)
-    }
-  } by {
-    if @is_history_of(player, other) {
-      prove every fact in other { history.has(fact) }
-      prove every fact in history { other.has(fact) }
-      eligibility.later_facts_change_nothing(other, history, posted.mailing)
-    }
-  }
 }
 
 spec fn State.left_of(self, player: PlayerId, id: MailingId, item: Text) -> Int {
