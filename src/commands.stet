@@ -26,8 +26,9 @@ pub fn respond(caller: Caller, request: Request) -> Reply {
     caller.role is :game_server and request is :record(sent) and reports == sent.facts
   }
 
-  claim before State.mailbox(_, player, after, _) {
+  claim before State.mailbox(_, player, after, now) {
     caller.role is :game_server
+      and (any Clock.now() returned time { time == now })
       and request is :login(sent)
       and player == sent.player
       and after == sent.after

@@ -187,6 +187,7 @@ pub data Mailbox is Json { unconfirmed: Claim?, mail: List<Mail>, next: MailingI
 // Works out a player's mail from their history. Nothing is saved, so a login costs no storage, and
 // its time can't affect any later answer.
 pub fn State.mailbox(self, player: PlayerId, after: MailingId?, now: Moment) -> Mailbox {
+  // It shows the unconfirmed claim, and only what the player could still collect.
   claim result.unconfirmed == @unconfirmed.row(player)
   claim every mail in result.mail {
     @is_waiting(player, mail.id, now) and @shows_leftovers(player, mail)
@@ -208,6 +209,8 @@ pub fn State.mailbox(self, player: PlayerId, after: MailingId?, now: Moment) -> 
   unconfirmed = @unconfirmed.get(player)
   var mail = List<Mail>()
   open_mailings = @mailings.all_with_key(it => it.status, Status.open.name).after(after)
+
+  // The index has every open mailing, and the walk starts out with all of those after `after`.
   prove every id: MailingId {
     if @mailings.row(id) is some(posted) and posted.status is :open {
       @mailings.rows_with(it => it.status, Status.open.name).has(id)
@@ -333,6 +336,7 @@ pub fn State.collect(
     }
   }
 
+  // Its id is one that this player has never confirmed.
   claim if is_new and succeeds {
     result.id == new_id and (old self).confirmed.row((player, new_id)) is none
   }
