@@ -29,6 +29,11 @@ pub data Mailing is Json {
 
 // True if a condition has an empty range, which can only be a mistake.
 pub fn Mailing.is_impossible(self) -> Bool {
+  claim result == any condition in @conditions {
+    (condition.since else @as_of) > @as_of
+      or (condition.at_least else Int.min_value()) > (condition.at_most else Int.max_value())
+  }
+
   @conditions.any(condition => {
     (condition.since is some(since) and since > @as_of)
       or ((condition.at_least, condition.at_most) is (some(least), some(most)) and least > most)

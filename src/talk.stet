@@ -22,6 +22,10 @@ pub fn handle_connection(edit connection: listener.Connection, tokens: Tokens) {
     any Tokens.identify(_, _, _) returned :valid(known) { identical(known, caller) }
   }
 
+  claim before Tokens.identify(_, _, token) {
+    any protocol.parse_greeting(_) returned some(sent) { sent == token }
+  }
+
   connection.mark_idle()
   caller = match sign_in(edit connection, tokens) {
     :valid(known) => known
