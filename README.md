@@ -81,30 +81,69 @@ up to 256 bytes, a body of up to 4,096, up to 8 conditions, and 1 to 64 items wi
 in a request, and 1 MiB in a line.
 
 ## What's proved
-Of every change that the server can save (src/safeguards.stet, which also checks them as it runs):
-- Each claim is added to the player's total for that mailing, and a total never shrinks or grows past
-  what the mailing granted.
-- A claim keeps its id and contents until it's confirmed. Facts and confirmations are never removed.
-- A mailing never changes, a recall is never undone, and no total grows after a recall.
+Of every change that the server can save (src/safeguards.stet):
+- A player's total for a mailing grows by just what a new claim holds, and by nothing else. It never
+  shrinks or grows past what the mailing granted, and no claim is empty.
+- A claim keeps its id and contents until it's confirmed. A confirmation appears only by ending that
+  claim. Facts and confirmations are never removed.
+- A mailing never changes, a recall is never undone, and no claim is made after a recall.
+- A new claim is on an open mailing whose date has come, and for which the player's stored facts
+  qualify them.
 
-Of collecting (src/state.stet, src/inventory.stet and src/eligibility.stet):
-- While a player has an unconfirmed claim, collecting returns it and changes nothing. Confirming
-  another id leaves it alone.
-- A new claim is made only on an open mailing whose date has come, and for which the player's stored
-  facts qualify them. Such a player isn't refused if they have a free slot and list an item that's left.
-- A new claim fits the inventory, and what's left of the gift goes down by just what the claim holds.
-- The packing leaves a listed item behind only if its stacks are full and no slot is free.
+All but the last are also checked as the server runs, before each change is saved.
+
+Of each request (src/state.stet, src/inventory.stet and src/eligibility.stet):
+- **`post`** stores the mailing as it was given. It's refused just when the id belongs to a
+  different mailing, a condition has an empty range, or 1,000 are open. Nobody could have qualified
+  for one with an empty range. **`recall`** marks any mailing that exists. Neither touches anything
+  else.
+- **`record`** stores every fact in the batch, and no other. It's refused only if it would take a
+  player past the limit on facts.
+- **`login`** shows the unconfirmed claim, and exactly the gifts that are offered to the player and
+  have something left, each with just what's left. Its pages are in order, and skip and repeat
+  nothing.
+- **`collect`** returns the unconfirmed claim if there is one, and changes nothing. Otherwise it
+  makes a claim just when the gift is offered to the player and some of what's left has room, and
+  gives the right refusal if not. A mailing whose date is still to come gets the same refusal as a
+  missing one.
+- A new claim fits the inventory, and what's left of the gift goes down by just what the claim
+  holds. It leaves a listed item behind only if its stacks are full and no slot is free. Free slots
+  go to the items in the mailing's order.
+- **`confirm`** ends the unconfirmed claim if it has that id. Any other id changes nothing, and is
+  accepted only if that player confirmed it before.
+- Neither `collect` nor `confirm` changes anything of another player's.
 - Facts dated after a mailing's date make no difference to who qualifies, and adding facts never
   disqualifies anyone.
 
-The proofs take the store library's word for what its tables do.
+Of who may do what (src/access.stet, src/talk.stet, src/commands.stet and src/main.stet):
+- A request runs only on a connection that has signed in, and only in the role that its token was
+  found under.
+- Only staff post, recall and list. Only game servers record, log in, collect and confirm. Each is
+  given the fields of the parsed request, and a login is given the server's time.
+- A write from the right role always reaches the store, and gets `ok` or a claim only after the
+  store has said that it's saved.
+
+**Where the proofs stop.** They begin at a parsed request and end before the reply is written as
+JSON. They take the libraries' word for what the store's tables do, that a change is on disk when it
+returns and is dropped if it fails, and which tokens match. What a request returns is proved only of
+one that doesn't panic.
+
+## What's checked at run time
+The store's library makes each claim's id. That it differs from all of that player's confirmed ones
+is checked on every claim, and a repeat would panic. It's proved that no claim is saved without
+passing that check. That ids differ between players rests on the library.
 
 ## What's only tested
-- That `login` lists the right mail. It uses the same eligibility code, and src/model.tests compares
-  it with a plain model.
-- That reported facts are stored as they were sent, and that a recall marks the mailing.
-- Tokens and roles, the JSON, paging, the limits, and that each request reaches the right function.
-- That acknowledged writes survive crashes and disk faults, and that game servers can race
-  (src/main.tests).
+- The JSON of requests and replies, the limits on their sizes, that a player's facts stop at the
+  limit, and that a recall makes room for another mailing.
+- That each permitted request's function is really called, that its result or refusal is put in the
+  reply, and what `list` returns.
+- That each variable's tokens get that variable's role, and that a valid token is accepted.
+- That a game server's replies don't give away a mailing before its date, and that wrong tokens get
+  the same reply whatever they resemble. How long a reply takes isn't tested.
+- That acknowledged writes survive crashes and disk faults, that a batch is saved whole or not at
+  all, and that game servers can race (src/main.tests).
+- Whole sequences of requests, against a plain model (src/model.tests).
 - The largest requests (test/largest.py), and two million players (slow/millions.py). On four cores
-  shared with the clients, it handled about 45,000 facts or 35,000 logins a second, in 110 MB.
+  shared with the clients, it handled about 45,000 facts or 20,000 to 35,000 logins a second, in
+  110 MB.
