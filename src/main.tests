@@ -466,16 +466,34 @@ test "whatever fails, a mailing that was acknowledged is kept" {
 }
 
 test "whatever fails, a batch of facts is saved whole or not at all" {
-  fact = `{"player":"cy","stat":"level","value":30,"at":"2020-06-01T00:00:00Z"}`
-  batch = `{"op":"record","facts":[FACTS]}`.replace("FACTS", "{fact},{fact.replace("cy", "di")}")
-  with_gift(() => {
-    recorded = simulate(() => send("game", batch))
+  with_gift(() => expect_whole_batch_or_none(simulate(() => send("game", batch_of_two()))))
+}
 
-    reconnect()
-    mailboxes = (login("cy"), login("di"))
-    expect mailboxes == (whole_gift, whole_gift)
-      or (recorded != ok and mailboxes == (empty_mailbox, empty_mailbox))
+test "a batch is whole if its connection is reset during a slow flush" {
+  faults = "random_fault(step, 1), random_fault(step, 2), random_fault(step, 5), "
+    + "order(3541121824), dice(616845)"
+  with_gift(() => {
+    expect_whole_batch_or_none(simulate(replay: faults, () => send("game", batch_of_two())))
   })
+}
+
+fn batch_of_two() -> Text {
+  fact = `{"player":"cy","stat":"level","value":30,"at":"2020-06-01T00:00:00Z"}`
+  `{"op":"record","facts":[FACTS]}`.replace("FACTS", "{fact},{fact.replace("cy", "di")}")
+}
+
+fn expect_whole_batch_or_none(recorded: Str) {
+  reconnect()
+
+  // A batch that wasn't acknowledged may still be on its way to the disk, and could land between
+  // the two logins. Changes are saved in order, so a later one waits it out.
+  if recorded != ok {
+    expect send("game", record("ed", "level", 1, gift_date)) == ok
+  }
+
+  mailboxes = (login("cy"), login("di"))
+  expect mailboxes == (whole_gift, whole_gift)
+    or (recorded != ok and mailboxes == (empty_mailbox, empty_mailbox))
 }
 
 test "a claim that can't be saved is never shown, and can be made again later" {
