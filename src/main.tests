@@ -241,6 +241,27 @@ test "a gift is claimed in parts, and the leftovers stay in the mailbox" {
   })
 }
 
+test "a gift whose date has microseconds can be collected as soon as it's listed" {
+  with_gift(() => {
+    (mailbox, reply) = login_and_collect(date_in: 500us)
+    expect is_claim(reply) or mailbox == empty_mailbox
+  })
+}
+
+// Posts a gift that's due about `date_in` after Ann calls. Her login and her collection are sent
+// together, so that no time passes between them. Returns both replies.
+fn login_and_collect(date_in: Duration) -> (Text, Text) {
+  call_time = Clock.now() + 1h
+  expect send("staff", gift.replace("gift", "prize").replace(gift_date, "{call_time + date_in}"))
+    == ok
+  move_clock(call_time - Clock.now())
+
+  requests = `{"op":"login","player":"ann","after":"gift"}` + "\n" + collect("ann", 1)
+  [mailbox, reply] = send("game", requests.replace(`"mailing":"gift"`, `"mailing":"prize"`)).lines()
+    else panic("each request gets one line")
+  (mailbox, reply)
+}
+
 test "an unconfirmed claim is repeated, whatever is asked for, even after a power failure" {
   with_gift(() => {
     first = send("game", collect("ann", 1))
