@@ -248,8 +248,21 @@ test "a gift whose date has microseconds can be collected as soon as it's listed
   })
 }
 
+test "a gift that's listed can be collected, however near its date is" {
+  date_in = 100us * each(-50..=50)
+  with_gift(() => {
+    (mailbox, reply) = login_and_collect(date_in)
+    is_listed = mailbox != empty_mailbox
+    if is_listed { expect is_claim(reply) }
+
+    // Both open at the date, give or take the simulated network's delay.
+    if date_in <= -3ms { expect is_listed }
+    if date_in >= 3ms { expect not is_listed and error_code(reply) == "no_such_mail" }
+  })
+}
+
 // Posts a gift that's due about `date_in` after Ann calls. Her login and her collection are sent
-// together, so that no time passes between them. Returns both replies.
+// together, to arrive at the same time. Returns both replies.
 fn login_and_collect(date_in: Duration) -> (Text, Text) {
   call_time = Clock.now() + 1h
   expect send("staff", gift.replace("gift", "prize").replace(gift_date, "{call_time + date_in}"))
