@@ -27,6 +27,9 @@
 - Posting the same mailing again does nothing, even after a recall. Its id can never be used for a
   different one. If only the order of its items differs, it counts as the same, and the first order
   stands.
+- A mailing opens at the first whole millisecond that isn't before its date, for `login` and
+  `collect` alike. If the server's clock is set back past that date, the gift is hidden until the
+  clock catches up, though after a step of up to a minute `collect` may still give it.
 - Mailings don't expire. Staff recall old ones to stay under the limit on open mailings.
 - A fact can't be corrected or removed. One that's dated in the future counts only for mailings
   whose date is at least as late.

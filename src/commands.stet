@@ -28,7 +28,7 @@ pub fn respond(caller: Caller, request: Request) -> Reply {
 
   claim before State.mailbox(_, player, after, now) {
     caller.role is :game_server
-      and (any Clock.now() returned time { time == now })
+      and (any Clock.now() returned time { now == time.round_down(1ms) })
       and request is :login(sent)
       and player == sent.player
       and after == sent.after
@@ -107,7 +107,9 @@ fn run(caller: Caller, request: Request) -> Reply {
       :ok
     }
     :login(login) => {
-      now = Clock.now()
+      // A change's time is in whole milliseconds. With a finer one, a login could list a gift that
+      // `collect` would still refuse.
+      now = Clock.now().round_down(1ms)
       :mailbox(
         store.read_state(database.state(), state => state.mailbox(login.player, login.after, now))
       )
