@@ -17,8 +17,9 @@ def name(value):
 player, stat = name("ann"), name("score")
 items = {name(i): MOST for i in range(64)}
 
-# Only the last fact of the history meets these, so each condition has to look at all of them.
-conditions = [{"stat": stat, "at_least": FACTS - 1}] * 8
+# Each condition has to look at the whole history. Until its last fact is recorded, all but the last
+# condition are met, so that a login can't give up on a mailing early.
+conditions = [{"stat": stat, "at_least": FACTS - 2}] * 7 + [{"stat": stat, "at_least": FACTS - 1}]
 gift = dict(subject="\1" * 256, body="\1" * 4096, items=items, as_of=DATE, conditions=conditions)
 
 
