@@ -4,13 +4,31 @@
 - **Should a fact that's reported late count?** It does: what matters is when it happened, since
   reports are most likely to be late after an outage. So that a late report can never take a gift
   away, a condition can only ask that something *did* happen by the date. "Was still below level 10"
-  and "has never been banned" can't be asked.
+  and "has never been banned" can't be asked. Beware that `{"stat":"level","at_most":9}` is still
+  accepted, and rewards every veteran who was once reported at level 9 or below.
 - **Who gets a mailing with no conditions?** Every player with a fact dated on or before its date,
   so an account that's made after an outage gets no compensation for it.
 - **Does a recall take back a claim that isn't confirmed yet?** No. The game may have granted the
-  items already, so the claim is still repeated, and can still be confirmed.
+  items already, so the claim is still repeated, and can still be confirmed. So a mistaken gift
+  can still reach those players, however long after the recall they come back.
 - **What if an unconfirmed claim no longer fits the inventory?** It's repeated unchanged, and holds
-  up the player's other gifts until the game has found room and confirmed it.
+  up the player's other gifts until the game has found room and confirmed it. Nobody can cancel a
+  claim. One can be too large from the start: a `collect` that's repeated after its claim was
+  confirmed makes a new claim on the leftovers, for slots that may have been filled since.
+- **Should a repost that has no effect be refused?** It's answered `ok`, so that staff can retry. That
+  includes a recalled mailing, which stays recalled, and one whose items are in another order, which
+  keeps its first order for the free slots. A refusal would tell staff that their correction didn't
+  take, but could make them send a second gift if their JSON library reorders keys on a retry.
+- **Should one player's full history stop a whole batch?** It does, and the refusal doesn't name the
+  player, so the game server has to split the batch or the others' facts go unrecorded. That player
+  can never have another fact, and misses every gift that needs one.
+- **Should `null` be refused as a bound?** It counts as no bound, so if a staff tool sends
+  `"at_least":null` for a blank field, the gift goes to everyone who has that stat.
+- **How long will histories be?** A login or a collection reads all of the player's facts. README.md
+  has the cost. If most players will have thousands, they should be read by stat and date instead.
+- **What should happen after data is lost?** The server starts on an older backup, or on a log that
+  was cut short, and refuses nothing. Claims that it has forgotten can be made again under new ids,
+  so a game server would grant them twice.
 
 ## Rules that must always hold
 1. A player never claims more of an item than the mailing granted.
@@ -24,9 +42,7 @@
 7. Whatever the server has acknowledged survives a crash.
 
 ## Other rules
-- Posting the same mailing again does nothing, even after a recall. Its id can never be used for a
-  different one. If only the order of its items differs, it counts as the same, and the first order
-  stands.
+- A mailing's id can never be used for a different one, even after a recall.
 - A mailing opens at the first whole millisecond that isn't before its date, for `login` and
   `collect` alike. If the server's clock is set back past that date, the gift is hidden until the
   clock catches up, though after a step of up to a minute `collect` may still give it.
@@ -35,6 +51,5 @@
   whose date is at least as late.
 - A batch of facts is saved whole or not at all, and a repeated fact is stored once.
 - A mailing leaves a player's mailbox once they've claimed all of it.
-- A `collect` that's repeated after its claim was confirmed makes a new claim on the leftovers.
 - A request with an unknown field is refused, so that a misspelled condition can't be ignored.
 - A connection that's silent for five minutes is closed.
