@@ -93,10 +93,11 @@ Of every change that the server can save (src/safeguards.stet):
 All but the last are also checked as the server runs, before each change is saved.
 
 Of each request (src/state.stet, src/inventory.stet and src/eligibility.stet):
-- **`post`** stores the mailing as it was given. It's refused just when the id belongs to a
-  different mailing, a condition has an empty range, or 1,000 are open. Nobody could have qualified
-  for one with an empty range. **`recall`** marks any mailing that exists. Neither touches anything
-  else.
+- **`post`** stores a new mailing as it was given. A repeat is accepted and changes nothing, even if
+  its items are in another order or it's been recalled. A post is refused just when the id belongs
+  to a different mailing, a condition has an empty range, or 1,000 are open. Nobody could have
+  qualified for one with an empty range.
+- **`recall`** marks any mailing that exists. Neither it nor `post` touches anything else.
 - **`record`** stores every fact in the batch, and no other. It's refused only if it would take a
   player past the limit on facts.
 - **`login`** shows the unconfirmed claim, and exactly the gifts that are offered to the player and
@@ -119,7 +120,8 @@ Of who may do what (src/access.stet, src/talk.stet, src/commands.stet and src/ma
 - A request runs only on a connection that has signed in, and only in the role that its token was
   found under.
 - Only staff post, recall and list. Only game servers record, log in, collect and confirm. Each is
-  given the fields of the parsed request, and a login is given the server's time.
+  given the fields of the parsed request, and a login is given the server's time, in whole
+  milliseconds.
 - A write from the right role always reaches the store, and gets `ok` or a claim only after the
   store has said that it's saved.
 
@@ -138,12 +140,21 @@ passing that check. That ids differ between players rests on the library.
   limit, and that a recall makes room for another mailing.
 - That each permitted request's function is really called, that its result or refusal is put in the
   reply, and what `list` returns.
+- That `collect` isn't given an earlier time than `login`, so that a gift can be collected as soon
+  as it's listed.
 - That each variable's tokens get that variable's role, and that a valid token is accepted.
 - That a game server's replies don't give away a mailing before its date, and that wrong tokens get
   the same reply whatever they resemble. How long a reply takes isn't tested.
 - That acknowledged writes survive crashes and disk faults, that a batch is saved whole or not at
   all, and that game servers can race (src/main.tests).
 - Whole sequences of requests, against a plain model (src/model.tests).
-- The largest requests (test/largest.py), and two million players (slow/millions.py). On four cores
-  shared with the clients, it handled about 45,000 facts or 20,000 to 35,000 logins a second, in
-  110 MB.
+- The largest requests (test/largest.py), and two million players (slow/millions.py).
+
+## Speed
+With two million players of two facts each, on four cores shared with the clients, it handled about
+45,000 facts or 20,000 to 35,000 logins a second, in 110 MB.
+
+Longer histories cost more, since a login or a collection reads all of the player's facts. That
+takes about 2 ms for each 10,000 facts, and other writes wait while a collection reads. At the limit
+of 100,000 facts, each login in progress holds about 8 MB, and one can take 2 s if 1,000 mailings
+with eight conditions each are open.
