@@ -57,6 +57,8 @@ fn error_code(reply: Str) -> Text? {
   try parsed.at("code").as_text()
 }
 
+fn error_message(reply: Str) -> Text { json.parse(reply).at("message").text() }
+
 // Returns a request that records one fact.
 fn record(player: Str, stat: Str, value: Int, at: Str) -> Text {
   fact = json.object().put("player", player).put("stat", stat).put("value", value).put("at", at)
@@ -65,6 +67,10 @@ fn record(player: Str, stat: Str, value: Int, at: Str) -> Text {
 
 fn login(player: Str) -> Text {
   send("game", `{"op":"login","player":"WHO"}`.replace("WHO", player))
+}
+
+fn mail_ids(player: Str) -> List<Text> {
+  json.parse(login(player)).at("mail").items().map(mail => mail.at("id").text())
 }
 
 // Returns a request to collect "gift", where potions stack in tens and swords don't stack.
@@ -107,6 +113,23 @@ const gift_listing = `{"reply":"mailings","mailings":[{"status":"open","mailing"
   + `"subject":"Sorry","body":"","items":{"potion":25,"sword":1},`
   + `"as_of":"2020-06-01T00:00:00.000Z","conditions":[{"stat":"level","at_least":30}]}}]}`
 
+// Returns a request to post a mailing. Its items and its conditions are given as JSON.
+fn post(id: Str, items: Str, conditions: Str = "") -> Text {
+  template = `{"op":"post","id":"ID","subject":"s","items":ITEMS,`
+    + `"as_of":"2026-06-01T00:00:00Z","conditions":[CONDITIONS]}`
+  template.replace("ID", id).replace("ITEMS", items).replace("CONDITIONS", conditions)
+}
+
+const cup = post("cup", `{"gem":500}`, `{"stat":"rank","at_most":100}`)
+const entrant = post("entrant", `{"badge":1}`, `{"stat":"rank"}`)
+
+// Ann finishes in the top 100 and Bo doesn't. Then the date of `post`'s mailings goes by.
+fn record_ranks() {
+  expect send("game", record("bo", "rank", 4_000, "2026-05-20T00:00:00Z")) == ok
+  expect send("game", record("ann", "rank", 7, "2026-05-20T00:00:00Z")) == ok
+  move_clock(day * 3_650)
+}
+
 // ## Posting
 
 test "a mailing can be posted again, but never changed, even after a power failure" {
@@ -146,6 +169,27 @@ test "a condition that nobody could meet is refused" {
     expect error_code(send("staff", gift.replace(":30", ":30,{bound}"))) == "impossible"
     expect send("staff", gift.replace(":30", `:30,"at_most":30,"since":"2020-06-01T00:00:00Z"`))
       == ok
+  })
+}
+
+test "a bound that's null is refused by name, and one that's left out is no bound" {
+  with_server(() => {
+    record_ranks()
+    for (field, condition) in [
+      ("at_most", `{"stat":"rank","at_most":null}`),
+      ("at_least", `{"stat":"rank","at_least":null,"at_most":100}`),
+      ("since", `{"stat":"rank","since":null}`),
+    ] {
+      reply = send("staff", post("cup", `{"gem":500}`, condition))
+      expect error_code(reply) == "bad_request" and error_message(reply).contains(field)
+      reconnect()
+    }
+
+    expect send("staff", `{"op":"list","after":null}`) == `{"reply":"mailings","mailings":[]}`
+    expect send("staff", cup) == ok
+    expect mail_ids("ann") == ["cup"] and login("bo") == empty_mailbox
+    expect send("staff", entrant) == ok
+    expect mail_ids("bo") == ["entrant"]
   })
 }
 
