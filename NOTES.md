@@ -23,8 +23,6 @@
 - **Should one player's full history stop a whole batch?** It does, and the refusal doesn't name the
   player, so the game server has to split the batch or the others' facts go unrecorded. That player
   can never have another fact, and misses every gift that needs one.
-- **Should `null` be refused as a bound?** It counts as no bound, so if a staff tool sends
-  `"at_least":null` for a blank field, the gift goes to everyone who has that stat.
 - **How long will histories be?** A login or a collection reads all of the player's facts. README.md
   has the cost. If most players will have thousands, they should be read by stat and date instead.
 - **What should happen after data is lost?** The server starts on an older backup, or on a log that

@@ -48,12 +48,13 @@ disk before its reply is sent, and any request is safe to send again. Fields wit
 | `confirm` | game | `player`, `id` | `ok` |
 
 Times are RFC 3339. Lists come in pages of 50, in order of id. If a reply has `next`, send that as
-`after` to get the following page.
+`after` to get the following page. Only `after` may be `null`, which asks for the first page.
 
 **Conditions.** A player is eligible if they have a fact dated no later than `as_of`, and meet every
 condition. A condition has a `stat`, and optionally `at_least`, `at_most` and `since`. It's met if
 *any one* fact about that stat has a value in the range and a time from `since` to `as_of`, bounds
-included. A mailing whose `as_of` is still to come stays hidden until then.
+included. A bound that's left out is no bound, but one that's `null` gets `bad_request`. A mailing
+whose `as_of` is still to come stays hidden until then.
 
 | For players who | Write |
 |-|-|
@@ -138,6 +139,7 @@ passing that check. That ids differ between players rests on the library.
 ## What's only tested
 - The JSON of requests and replies, the limits on their sizes, that a player's facts stop at the
   limit, and that a recall makes room for another mailing.
+- That a `null` is refused in every field but `after` (src/protocol.tests).
 - That each permitted request's function is really called, that its result or refusal is put in the
   reply, and what `list` returns.
 - That `collect` isn't given an earlier time than `login`, so that a gift can be collected as soon

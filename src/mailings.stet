@@ -17,6 +17,9 @@ pub data Condition {
   since: Moment? = none,
 }
 
+// A bound can be left out, but a null may be a box that staff forgot to fill in.
+pub Condition is Json { null_is_none = false }
+
 // What staff post. It never changes afterward.
 pub data Mailing is Json {
   id: MailingId,
