@@ -141,6 +141,40 @@ test "a mailing can be posted again, but never changed, even after a power failu
   })
 }
 
+test "a repost that doesn't take says why, and changes nothing" {
+  kit = post("kit", `{"potion":25,"sword":1}`)
+  sword_first = post("kit", `{"sword":1,"potion":25}`)
+  two_swords = post("kit", `{"sword":2,"potion":25}`)
+  with_server(() => {
+    record_ranks()
+    for request in [cup, entrant, kit, kit] { expect send("staff", request) == ok }
+
+    reordered = send("staff", sword_first)
+    expect error_code(reordered) == "order_differs"
+    expect error_message(reordered).contains("already posted, with its items in their first order")
+    expect error_code(send("staff", two_swords)) == "id_in_use"
+    made = send("game", collect("ann", 1).replace("gift", "kit"))
+    expect made.ends_with(`"mailing":"kit","items":{"potion":10}}`)
+
+    lose_power()
+    expect send("staff", kit) == ok
+    expect send("staff", sword_first) == reordered
+    expect send("staff", recall.replace("gift", "kit")) == ok
+    for request in [kit, sword_first] {
+      reply = send("staff", request)
+      expect error_code(reply) == "recalled" and error_message(reply).contains("stays recalled")
+    }
+
+    expect error_code(send("staff", two_swords)) == "id_in_use"
+    expect send("staff", `{"op":"list"}`).contains(
+      `{"status":"recalled","mailing":{"id":"kit","subject":"s","body":"",`
+        + `"items":{"potion":25,"sword":1},`
+    )
+    expect login("ann").contains(`"unconfirmed":` + made.replace(`"reply":"claim",`, ""))
+    expect mail_ids("bo") == ["entrant"]
+  })
+}
+
 test "a malformed request closes the connection, and the lines after it aren't run" {
   bad_line = each(
     "hello",
