@@ -60,6 +60,11 @@ pub const database = saved_state.Database<State>.new()
 // Posting the same mailing again does nothing, so staff can retry without sending a second gift.
 // It doesn't undo a recall either.
 pub fn State.post(edit self, mailing: Mailing) {
+  // Staff are told that it worked only if the mailing is open just as they sent it.
+  claim if succeeds {
+    identical(@mailings.row(mailing.id), some(Posted { status: :open, mailing }))
+  }
+
   spec earlier = (old self).mailings.row(mailing.id)
   spec open_count = (old self).mailings.rows_with(it => it.status, Status.open.name).size()
 

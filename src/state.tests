@@ -164,6 +164,16 @@ test "no change can reuse the id of one of the player's confirmed claims" {
   expect is_allowed(state => state.force_claim("cy", "gift", count: 1, total: 1, id: "first"))
 }
 
+test "no change can reorder a mailing's items, even as it recalls it" {
+  status = each(Status.all)
+  expect not is_allowed(state => {
+    _ = state.mailings.update("gift", posted => {
+      posted.mailing.items = Map.of_pairs([("sword", 1), ("potion", 25)])
+      posted.status = status
+    })
+  })
+}
+
 test "no change can alter a mailing, undo a recall or forget a fact" {
   expect is_allowed(state => state.recall("gift"))
   expect not is_allowed(state => {
