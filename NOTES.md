@@ -15,11 +15,6 @@
   up the player's other gifts until the game has found room and confirmed it. Nobody can cancel a
   claim. One can be too large from the start: a `collect` that's repeated after its claim was
   confirmed makes a new claim on the leftovers, for slots that may have been filled since.
-- **Should a repost that has no effect be refused?** It's answered `ok`, so that staff can retry.
-  That includes a recalled mailing, which stays recalled, and one whose items are in another order,
-  which keeps its first order for the free slots. A refusal would tell staff that their correction
-  didn't take, but could make them send a second gift if their JSON library reorders keys on a
-  retry.
 - **Should one player's full history stop a whole batch?** It does, and the refusal doesn't name the
   player, so the game server has to split the batch or the others' facts go unrecorded. That player
   can never have another fact, and misses every gift that needs one.
@@ -39,6 +34,8 @@
 5. After a recall nobody can claim any more of the gift, and nobody loses what they had claimed.
 6. Only staff post and recall mailings, and only game servers report facts and collect gifts.
 7. Whatever the server has acknowledged survives a crash.
+8. When a post is answered `ok`, that mailing is open just as it was sent, with its items in that
+   order.
 
 ## Other rules
 - A mailing's id can never be used for a different one, even after a recall.

@@ -62,6 +62,14 @@ whose `as_of` is still to come stays hidden until then.
 | played on the day of an outage | `{"stat":"session","since":"2026-05-31T00:00:00Z"}` |
 | finished an event in the top 100 | `{"stat":"spring_cup_rank","at_most":100}` |
 
+**Reposting.** A post with an id that's in use changes nothing. It gets the first of these that
+applies:
+1. `id_in_use`, if it differs in anything but the order of its items.
+2. `recalled`, if the mailing has been recalled. It stays recalled.
+3. `order_differs`, if its items are in another order. The gift is already posted, in its first
+   order, so don't send it again under another id.
+4. `ok`.
+
 **Inventories.** An inventory has `free_slots` and `stacks`, which gives each item's `stack_size`,
 and optionally the `room` that's left in its partly used stacks. Items take the free slots in the
 mailing's order. One that isn't listed stays in the mailbox. For a currency that takes no slot, give
@@ -87,17 +95,18 @@ Of every change that the server can save (src/safeguards.stet):
   shrinks or grows past what the mailing granted, and no claim is empty.
 - A claim keeps its id and contents until it's confirmed. A confirmation appears only by ending that
   claim. Facts and confirmations are never removed.
-- A mailing never changes, a recall is never undone, and no claim is made after a recall.
+- A mailing never changes, even in the order of its items. A recall is never undone, and no claim is
+  made after one.
 - A new claim is on an open mailing whose date has come, and for which the player's stored facts
   qualify them.
 
 All but the last are also checked as the server runs, before each change is saved.
 
 Of each request (src/state.stet, src/inventory.stet and src/eligibility.stet):
-- **`post`** stores a new mailing as it was given. A repeat is accepted and changes nothing, even if
-  its items are in another order or it's been recalled. A post is refused just when the id belongs
-  to a different mailing, a condition has an empty range, or 1,000 are open. Nobody could have
-  qualified for one with an empty range.
+- **`post`** succeeds only if the mailing is then open just as it was given, with its items in that
+  order. A repost gets the answer that's listed above. A new mailing is refused just when a
+  condition has an empty range, which nobody could have met, or 1,000 are open. A repost or a
+  refused post changes nothing.
 - **`recall`** marks any mailing that exists. Neither it nor `post` touches anything else.
 - **`record`** stores every fact in the batch, and no other. It's refused only if it would take a
   player past the limit on facts.

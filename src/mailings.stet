@@ -30,6 +30,11 @@ pub data Mailing is Json {
   conditions: Conditions,  // This has no default, so that leaving it out can't reward everyone.
 }
 
+// Unlike `==`, this compares the order of the items, which decides what gets the free slots.
+pub fn Mailing.is_same_as(self, other: Mailing) -> Bool {
+  self == other and @items.entry_list() == other.items.entry_list()
+}
+
 // True if a condition has an empty range, which can only be a mistake.
 pub fn Mailing.is_impossible(self) -> Bool {
   claim result == any condition in @conditions {

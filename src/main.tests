@@ -435,7 +435,8 @@ fn collect_everything(connection: Str) -> List<Text> {
 test "a recall takes back what's unclaimed, and leaves a claim that was already made" {
   with_gift(() => {
     made = send("game", collect("ann", 1))
-    for request in [recall, recall, gift] { expect send("staff", request) == ok }
+    for _ in 0..2 { expect send("staff", recall) == ok }
+    expect error_code(send("staff", gift)) == "recalled"
 
     lose_power()
     expect login("bo") == empty_mailbox
@@ -574,6 +575,34 @@ test "whatever fails, a mailing that was acknowledged is kept" {
     listed = send("staff", `{"op":"list"}`)
     expect listed == gift_listing
       or (posted != ok and listed == `{"reply":"mailings","mailings":[]}`)
+  })
+}
+
+// Staff won't send a gift again once they're told that it's posted, in either order.
+test "whatever fails, two staff who post one gift in two orders are told the truth" {
+  orders = [`{"potion":25,"sword":1}`, `{"sword":1,"potion":25}`]
+  with_server(() => {
+    for i in 0..2 { sign_in("staff-{i}", staff_token) }
+    replies = simulate(() => tasks.map_index(2, i => send("staff-{i}", post("kit", orders[i]))))
+
+    reconnect()
+    listed = send("staff", `{"op":"list"}`)
+    for i, reply in replies {
+      if reply == ok { expect listed.contains(orders[i]) }
+      if error_code(reply) == "order_differs" { expect listed.contains(orders[1 - i]) }
+    }
+  })
+}
+
+test "whatever fails, a repost that races a recall is told of it only once it's saved" {
+  with_gift(() => {
+    sign_in("other-staff", staff_token)
+    (_, reposted) = simulate(() => {
+      tasks.all(() => send("staff", recall), () => send("other-staff", gift))
+    })
+
+    reconnect()
+    if error_code(reposted) == "recalled" { expect login("ann") == empty_mailbox }
   })
 }
 

@@ -28,6 +28,7 @@ data Bag { free_slots: Small, potions: Pile?, swords: Pile? }
 
 type Step =
   | post(Gift, Offer)
+  | post_again(Gift, Bool)  // The Bool is its `swords_first`.
   | recall(Gift)
   | record(Events)
   | collect(Player, Gift, Bag)
@@ -161,10 +162,14 @@ fn Bag.inventory(self) -> Inventory {
 
 fn post(edit state: State, edit model: Model, id: Str, offer: Offer) {
   if model.offers.get(id) is some(earlier) {
-    if (earlier.date, earlier.tests) == (offer.date, offer.tests) {
-      state.post(offer.mailing(id))
-    } else {
+    if (earlier.date, earlier.tests) != (offer.date, offer.tests) {
       expect state.post(offer.mailing(id)) fails Refusal.id_in_use
+    } else if model.recalled.has(id) {
+      expect state.post(offer.mailing(id)) fails Refusal.recalled
+    } else if earlier.swords_first != offer.swords_first {
+      expect state.post(offer.mailing(id)) fails Refusal.order_differs
+    } else {
+      state.post(offer.mailing(id))
     }
   } else if offer.tests.any(
     it => (it.since else 0) > offer.date or (it.least else 0) > (it.most else 3)
@@ -179,6 +184,9 @@ fn post(edit state: State, edit model: Model, id: Str, offer: Offer) {
 fn take_step(edit state: State, edit model: Model, step: Step, new_id: Str) {
   match step {
     :post(gift, offer) => post(edit state, edit model, gift.name, offer)
+    :post_again(gift, swords_first) => if model.offers.get(gift.name) is some(earlier) {
+      post(edit state, edit model, gift.name, Offer { ..earlier, swords_first })
+    }
     :recall(gift) => if model.offers.has(gift.name) {
       state.recall(gift.name)
       model.recalled.push(gift.name)

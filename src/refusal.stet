@@ -2,6 +2,8 @@
 pub table Refusal | message: Str {
   forbidden       | "this token can't send that request"
   id_in_use       | "a different mailing has this id"
+  recalled        | "this mailing has been recalled, and it stays recalled"
+  order_differs   | "this gift is already posted, with its items in their first order"
   impossible      | "nobody could meet one of these conditions"
   too_many_open   | "the server has as many open mailings as it allows, so recall an old one"
   no_such_mailing | "no mailing has this id"

@@ -6,7 +6,9 @@ pub State is saved_state.Stored {
   fn rules(before: State, after: State, edit tx: saved_state.Tx) {
     mailings_are_fixed = after.mailings.all_changes(before.mailings, (_, earlier, later) => {
       was = earlier else return true
-      later is some(posted) and posted.mailing == was.mailing and posted.status is :recalled
+      later is some(posted)
+        and posted.mailing.is_same_as(was.mailing)
+        and posted.status is :recalled
     })
 
     kept_mailings = tx.keeps_rule("a mailing can only be recalled, for good", mailings_are_fixed)

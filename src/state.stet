@@ -57,19 +57,29 @@ pub const database = saved_state.Database<State>.new()
 
 // ## Mailings
 
-// Posting the same mailing again does nothing, so staff can retry without sending a second gift.
-// It doesn't undo a recall either.
+// A post with an id that's in use changes nothing, so staff can retry without sending a second
+// gift.
 pub fn State.post(edit self, mailing: Mailing) {
   // Staff are told that it worked only if the mailing is open just as they sent it.
   claim if succeeds {
-    identical(@mailings.row(mailing.id), some(Posted { status: :open, mailing }))
+    @mailings.row(mailing.id) is some(posted)
+      and posted == Posted { status: :open, mailing }
+      and posted.mailing.items.entry_list() == mailing.items.entry_list()
   }
 
   spec earlier = (old self).mailings.row(mailing.id)
   spec open_count = (old self).mailings.rows_with(it => it.status, Status.open.name).size()
 
   claim match earlier {
-    some(posted) => if posted.mailing == mailing { succeeds } else { fails Refusal.id_in_use }
+    some(posted) => if posted.mailing != mailing {
+      fails Refusal.id_in_use
+    } else if posted.status is :recalled {
+      fails Refusal.recalled
+    } else if posted.mailing.items.entry_list() != mailing.items.entry_list() {
+      fails Refusal.order_differs
+    } else {
+      succeeds
+    }
     none => if mailing.is_impossible() {
       fails Refusal.impossible
     } else if open_count >= 1_000 {
@@ -84,6 +94,8 @@ pub fn State.post(edit self, mailing: Mailing) {
 
   if @mailings.get(mailing.id) is some(posted) {
     if posted.mailing != mailing { fail Refusal.id_in_use }
+    if posted.status is :recalled { fail Refusal.recalled }
+    if not posted.mailing.is_same_as(mailing) { fail Refusal.order_differs }
     return
   }
 
