@@ -5,7 +5,7 @@ import server/saved_state
 import server/store
 import ./access { Caller }
 import ./protocol { Collection, Confirmation, error_reply, Reply, Request }
-import ./refusal { Refusal }
+import ./refusal { HistoryFull, Refusal }
 import ./state { Claim, database, State }
 
 pub fn respond(caller: Caller, request: Request) -> Reply {
@@ -22,8 +22,11 @@ pub fn respond(caller: Caller, request: Request) -> Reply {
     caller.role is :staff and request is :list(sent) and after == sent.after
   }
 
-  claim before State.record_all(_, reports) {
-    caller.role is :game_server and request is :record(sent) and reports == sent.facts
+  claim before State.record_all(_, reports, max_facts) {
+    caller.role is :game_server
+      and request is :record(sent)
+      and reports == sent.facts
+      and max_facts == 100_000
   }
 
   claim before State.mailbox(_, player, after, now) {
@@ -57,6 +60,8 @@ pub fn respond(caller: Caller, request: Request) -> Reply {
   run(caller, request) catch e {
     match e {
       Refusal(refusal) => error_reply(refusal.name, refusal.message)
+      HistoryFull(_) =>
+        error_reply("history_full", "one of these players has as many facts as the server keeps")
       error.Error(failure) => {
         Log.line("the store failed: {failure}")
         error_reply("unavailable", "this may or may not have been saved, so send it again later")

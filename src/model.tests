@@ -4,7 +4,7 @@ import ./history { Report }
 import ./inventory { Inventory, Stacking }
 import ./items { Items }
 import ./mailings { Condition, Mailing }
-import ./refusal { Refusal }
+import ./refusal { HistoryFull, Refusal }
 import ./state { Claim, Mail, State }
 
 type Player = ann | anna | bo  // One name begins with another, so their keys are neighbors.
@@ -46,6 +46,7 @@ data ModelClaim {
 }
 
 type Model {
+  max_facts: Size = 100_000,
   now: Int = 2,
   offers: Map<Text, Offer> = Map(),
   recalled: List<Text> = [],
@@ -82,6 +83,17 @@ fn Model.left(self, player: Player, gift: Str) -> List<(Item, Int)> {
 
 fn Model.unconfirmed(self, player: Player) -> ModelClaim? {
   @claims.first_where(made => made.player == player and not made.is_confirmed)
+}
+
+// Returns the players whose histories would be too long with these events, in order of name.
+fn Model.overfilled(self, events: [Event]) -> List<Text> {
+  var distinct = List<Event>()
+  for event in @events + events { distinct.push_unique(event) }
+
+  Player.all
+    .filter(player => distinct.count(event => event.player == player) > @max_facts)
+    .map(player => "{player.name}")
+    .sorted()
 }
 
 fn Bag.pile(self, item: Item) -> Pile? {
@@ -181,6 +193,21 @@ fn post(edit state: State, edit model: Model, id: Str, offer: Offer) {
   }
 }
 
+// As a game server would, this sends a refused batch again without the players that it named.
+fn record(edit state: State, edit model: Model, events: [Event]) {
+  players = model.overfilled(events)
+  if not players.is_empty() {
+    expect state.record_all(
+      events.map(event => event.report()),
+      model.max_facts,
+    ) fails HistoryFull { players }
+  }
+
+  others = events.filter(event => not players.has(event.player.name))
+  state.record_all(others.map(event => event.report()), model.max_facts)
+  model.events.extend(others)
+}
+
 fn take_step(edit state: State, edit model: Model, step: Step, new_id: Str) {
   match step {
     :post(gift, offer) => post(edit state, edit model, gift.name, offer)
@@ -193,10 +220,7 @@ fn take_step(edit state: State, edit model: Model, step: Step, new_id: Str) {
     } else {
       expect state.recall(gift.name) fails Refusal.no_such_mailing
     }
-    :record(events) => {
-      state.record_all(events.map(event => event.report()))
-      model.events.extend(events)
-    }
+    :record(events) => record(edit state, edit model, events)
     :collect(player, gift, bag) => {
       now = Moment.from_seconds(model.now)
       expected = outcome(() => model.collect(player, gift.name, bag, new_id).real())
@@ -272,4 +296,12 @@ type ShortRun = List<Step> where it.size <= 12
 test "they agree when gifts come and go around the end of a page" (steps: ShortRun) {
   second: List<Step> = [:post(:second, Offer { date: 2, tests: [], swords_first: true })]
   compare(second + steps, fillers: 49)
+}
+
+test "they agree on who a batch would overfill" (batches: List<Events>, max_facts: Few) {
+  var state = State.new(), model = Model { max_facts }
+  for events in batches {
+    record(edit state, edit model, events)
+    record(edit state, edit model, events + events.reversed())
+  }
 }

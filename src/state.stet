@@ -10,7 +10,7 @@ import ./inventory { Inventory }
 import ./items { comes_before, count_of, Items }
 import ./mailings { Mailing }
 import ./names { ClaimId, MailingId, PlayerId, Stat }
-import ./refusal { Refusal }
+import ./refusal { HistoryFull, Refusal }
 
 // A login reads all of a player's facts. This allows 27 a day for ten years.
 const max_facts_per_player = 100_000
@@ -142,7 +142,7 @@ pub fn State.listing(self, after: MailingId?) -> Listing {
 
 // ## Histories
 
-pub fn State.record_all(edit self, reports: [Report]) {
+pub fn State.record_all(edit self, reports: [Report], max_facts: Size = max_facts_per_player) {
   claim every key: FactKey {
     if (old self).facts.row(key) is not none { @facts.row(key) is not none }
   }
@@ -155,17 +155,32 @@ pub fn State.record_all(edit self, reports: [Report]) {
     }
   }
 
-  // A batch is refused only if it has a new fact for a player whose history is full.
-  claim if fails {
-    any report in reports {
-      not @knows(report.player, Fact { stat: report.stat, value: report.value, at: report.at })
-        and @facts.count_in(:under(report.player)) >= 100_000
+  // A batch is refused just when it would take someone past the limit. The refusal names all of
+  // those players and no others, once each and in order.
+  spec new_facts = (old self).unstored(reports)
+  claim fails == any player: PlayerId { (old self).is_overfilled(player, new_facts, max_facts) }
+  claim if fails HistoryFull { players } {
+    (every i in 1..players.size { players[i - 1] < players[i] }) and every player: PlayerId {
+      players.has(player) == (old self).is_overfilled(player, new_facts, max_facts)
     }
   }
 
+  claim if fails { identical(self, old self) }
   claim identical(self, State { ..old self, facts: @facts })
 
-  for report in reports { @record(report) }
+  for report in reports { @record(report, max_facts) }
+}
+
+fn key_of(report: Report) -> FactKey { (report.player, report.stat, report.at, report.value) }
+
+// A fact counts once, however often it's repeated, and not at all if it's already stored.
+spec fn State.unstored(self, reports: [Report]) -> [FactKey] {
+  Set.of(reports.map(key_of)).keys().filter(key => @facts.row(key) is none)
+}
+
+spec fn State.is_overfilled(self, player: PlayerId, new_facts: [FactKey], max_facts: Int) -> Bool {
+  added = new_facts.count(key => key.0 == player)
+  added > 0 and @facts.count_in(:under(player)) + added > max_facts
 }
 
 spec fn State.knows(self, player: PlayerId, fact: Fact) -> Bool {
@@ -177,9 +192,9 @@ spec fn tells(report: Report, player: PlayerId, fact: Fact) -> Bool {
 }
 
 fn State.record(edit self, report: Report, max_facts: Size = max_facts_per_player) {
-  key: FactKey = (report.player, report.stat, report.at, report.value)
+  key = key_of(report)
   if @facts.has(key) { return }
-  if @facts.count_under(report.player) >= max_facts { fail Refusal.history_full }
+  if @facts.count_under(report.player) >= max_facts { fail HistoryFull { players: [] } }
   @facts.insert(key, Reported {})
 }
 

@@ -21,7 +21,7 @@ test "a full history takes repeats, but no new facts" {
   var state = State {}
   for value in 0..3 { state.record(level("ann", value, 0), max_facts: 3) }
 
-  expect state.record(level("ann", 3, 0), max_facts: 3) fails Refusal.history_full
+  expect state.record(level("ann", 3, 0), max_facts: 3) fails HistoryFull { .. }
   state.record(level("ann", 2, 0), max_facts: 3)
   state.record(level("bo", 3, 0), max_facts: 3)
 }
