@@ -15,9 +15,6 @@
   up the player's other gifts until the game has found room and confirmed it. Nobody can cancel a
   claim. One can be too large from the start: a `collect` that's repeated after its claim was
   confirmed makes a new claim on the leftovers, for slots that may have been filled since.
-- **Should one player's full history stop a whole batch?** It does, and the refusal doesn't name the
-  player, so the game server has to split the batch or the others' facts go unrecorded. That player
-  can never have another fact, and misses every gift that needs one.
 - **How long will histories be?** A login or a collection reads all of the player's facts. README.md
   has the cost. If most players will have thousands, they should be read by stat and date instead.
 - **What should happen after data is lost?** The server starts on an older backup, or on a log that
@@ -36,6 +33,9 @@
 7. Whatever the server has acknowledged survives a crash.
 8. When a post is answered `ok`, that mailing is open just as it was sent, with its items in that
    order.
+9. A refused post or batch changes nothing.
+10. With the named players' facts left out, a batch that got `history_full` fits the histories as
+    they then stood.
 
 ## Other rules
 - A mailing's id can never be used for a different one, even after a recall.

@@ -84,6 +84,11 @@ shows it, and `collect` returns it whatever mailing or inventory is sent. So a g
 nothing changed. After `unavailable` or no reply, a write may have been saved, so send it again.
 `unauthorized`, `bad_request`, `too_long` and `busy` close the connection.
 
+**Full histories.** A batch that would take anyone past the limit on facts is refused whole, with
+`history_full`. That error also has `players`, which lists just those players, once each, in order
+of id. Send the batch again without their facts. A fact that's already stored, or repeated within
+the batch, counts once.
+
 **Limits.** Names are 1 to 64 printable ASCII characters with no spaces. A mailing has a subject of
 up to 256 bytes, a body of up to 4,096, up to 8 conditions, and 1 to 64 items with counts up to
 10^12. There can be 1,000 mailings that aren't recalled, 100,000 facts for each player, 1,000 facts
@@ -108,8 +113,9 @@ Of each request (src/state.stet, src/inventory.stet and src/eligibility.stet):
   condition has an empty range, which nobody could have met, or 1,000 are open. A repost or a
   refused post changes nothing.
 - **`recall`** marks any mailing that exists. Neither it nor `post` touches anything else.
-- **`record`** stores every fact in the batch, and no other. It's refused only if it would take a
-  player past the limit on facts.
+- **`record`** stores every fact in the batch, and no other. It's refused just when its new facts
+  would take a player past 100,000. It then changes nothing, and names exactly those players, once
+  each and in order.
 - **`login`** shows the unconfirmed claim, and exactly the gifts that are offered to the player and
   have something left, each with just what's left. Its pages are in order, and skip and repeat
   nothing.
@@ -146,8 +152,9 @@ is checked on every claim, and a repeat would panic. It's proved that no claim i
 passing that check. That ids differ between players rests on the library.
 
 ## What's only tested
-- The JSON of requests and replies, the limits on their sizes, that a player's facts stop at the
-  limit, and that a recall makes room for another mailing.
+- The JSON of requests and replies, the limits on their sizes, and that a recall makes room for
+  another mailing.
+- That a refused batch fits once the named players' facts are left out.
 - That a `null` is refused in every field but `after` (src/protocol.tests).
 - That each permitted request's function is really called, that its result or refusal is put in the
   reply, and what `list` returns.
@@ -159,7 +166,8 @@ passing that check. That ids differ between players rests on the library.
 - That acknowledged writes survive crashes and disk faults, that a batch is saved whole or not at
   all, and that game servers can race (src/main.tests).
 - Whole sequences of requests, against a plain model (src/model.tests).
-- The largest requests (test/largest.py), and two million players (slow/millions.py).
+- The largest requests (test/largest.py), full histories (test/full_histories.py), and two million
+  players (slow/millions.py).
 
 ## Speed
 With two million players of two facts each, on four cores shared with the clients, it handled about

@@ -4,7 +4,7 @@ import server/rules
 import server/saved_state
 import server/store
 import ./access { Caller }
-import ./protocol { Collection, Confirmation, error_reply, Reply, Request }
+import ./protocol { Collection, Confirmation, error_reply, history_full_reply, Reply, Request }
 import ./refusal { HistoryFull, Refusal }
 import ./state { Claim, database, State }
 
@@ -60,8 +60,7 @@ pub fn respond(caller: Caller, request: Request) -> Reply {
   run(caller, request) catch e {
     match e {
       Refusal(refusal) => error_reply(refusal.name, refusal.message)
-      HistoryFull(_) =>
-        error_reply("history_full", "one of these players has as many facts as the server keeps")
+      HistoryFull(full) => history_full_reply(full.players)
       error.Error(failure) => {
         Log.line("the store failed: {failure}")
         error_reply("unavailable", "this may or may not have been saved, so send it again later")

@@ -45,9 +45,14 @@ pub Reply is Json {
   claimed as "claim"
 }
 
-pub data Problem { code: Text, message: Text }
+pub data Problem { code: Text, message: Text, players: List<PlayerId>? = none }
 
 pub fn error_reply(code: Str, message: Str) -> Reply { :error(Problem { code, message }) }
+
+pub fn history_full_reply(players: List<PlayerId>) -> Reply {
+  message = "this batch would take these players past the limit on facts, so none of it was saved"
+  :error(Problem { code: "history_full", message, players })
+}
 
 // Unknown fields are refused, since a misspelled condition would give a gift to the wrong players.
 pub fn parse(line: [u8]) -> Request { json.decode_strict<Request>(line) }

@@ -168,7 +168,67 @@ pub fn State.record_all(edit self, reports: [Report], max_facts: Size = max_fact
   claim if fails { identical(self, old self) }
   claim identical(self, State { ..old self, facts: @facts })
 
-  for report in reports { @record(report, max_facts) }
+  new_keys = @new_keys(reports)
+  players = @overfilled_by(new_keys, max_facts)
+  prove if not players.is_empty() { @is_overfilled(players[0], new_facts, max_facts) }
+  if not players.is_empty() { fail HistoryFull { players } }
+
+  for done, key in new_keys {
+    invariant every other: FactKey {
+      (@facts.row(other) is not none)
+        == ((old self).facts.row(other) is not none or new_keys[..done].has(other))
+    }
+
+    @facts.insert(key, Reported {})
+  }
+}
+
+fn State.new_keys(self, reports: [Report]) -> List<FactKey> {
+  claim result == @unstored(reports)
+  claim every key: FactKey {
+    result.has(key) == (@facts.row(key) is none and any report in reports { key_of(report) == key })
+  }
+
+  Set.of(reports.map(key_of)).keys().filter(key => not @facts.has(key))
+}
+
+fn State.overfilled_by(self, new_keys: [FactKey], max_facts: Size) -> List<PlayerId> {
+  claim every player: PlayerId {
+    result.has(player) == @is_overfilled(player, new_keys, max_facts)
+  }
+
+  claim every i in 1..result.size { result[i - 1] < result[i] }
+
+  var added = Map<PlayerId, Int>()
+  for done, key in new_keys {
+    invariant every player: PlayerId {
+      (added.get(player) else 0) == new_keys[..done].count(it => it.0 == player)
+    }
+
+    invariant every _, count in added { count > 0 }
+
+    added.increment(key.0)
+  }
+
+  prove every player: PlayerId {
+    (added.get(player) else 0) == new_keys.count(it => it.0 == player)
+  }
+
+  var players = List<PlayerId>()
+  for player, count in added {
+    invariant players.all_distinct(it => it)
+    invariant every it: PlayerId {
+      players.has(it) == (not _rest.has(it) and @is_overfilled(it, new_keys, max_facts))
+    }
+
+    if @facts.count_under(player) + count > max_facts { players.push(player) }
+  }
+
+  spec unsorted = players
+  players.sort()
+  proof permutation_distinct(unsorted, players, it => it)
+  prove players.all_distinct(it => it)
+  players
 }
 
 fn key_of(report: Report) -> FactKey { (report.player, report.stat, report.at, report.value) }
@@ -178,8 +238,8 @@ spec fn State.unstored(self, reports: [Report]) -> [FactKey] {
   Set.of(reports.map(key_of)).keys().filter(key => @facts.row(key) is none)
 }
 
-spec fn State.is_overfilled(self, player: PlayerId, new_facts: [FactKey], max_facts: Int) -> Bool {
-  added = new_facts.count(key => key.0 == player)
+spec fn State.is_overfilled(self, player: PlayerId, new_keys: [FactKey], max_facts: Int) -> Bool {
+  added = new_keys.count(key => key.0 == player)
   added > 0 and @facts.count_in(:under(player)) + added > max_facts
 }
 
@@ -189,13 +249,6 @@ spec fn State.knows(self, player: PlayerId, fact: Fact) -> Bool {
 
 spec fn tells(report: Report, player: PlayerId, fact: Fact) -> Bool {
   (report.player, report.stat, report.value, report.at) == (player, fact.stat, fact.value, fact.at)
-}
-
-fn State.record(edit self, report: Report, max_facts: Size = max_facts_per_player) {
-  key = key_of(report)
-  if @facts.has(key) { return }
-  if @facts.count_under(report.player) >= max_facts { fail HistoryFull { players: [] } }
-  @facts.insert(key, Reported {})
 }
 
 fn State.history_of(self, player: PlayerId) -> List<Fact> {

@@ -10,7 +10,7 @@ test "a history has each of that player's facts once, and nobody else's" {
     level("ann", 1, 10),
     level("ann", 2, 20),
   ] {
-    state.record(report)
+    state.record_all([report])
   }
 
   expect state.history_of("ann").map(fact => (fact.value, fact.at.seconds())) == [(1, 10), (2, 20)]
@@ -19,11 +19,11 @@ test "a history has each of that player's facts once, and nobody else's" {
 
 test "a full history takes repeats, but no new facts" {
   var state = State {}
-  for value in 0..3 { state.record(level("ann", value, 0), max_facts: 3) }
+  for value in 0..3 { state.record_all([level("ann", value, 0)], max_facts: 3) }
 
-  expect state.record(level("ann", 3, 0), max_facts: 3) fails HistoryFull { .. }
-  state.record(level("ann", 2, 0), max_facts: 3)
-  state.record(level("bo", 3, 0), max_facts: 3)
+  expect state.record_all([level("ann", 3, 0)], max_facts: 3) fails HistoryFull { players: ["ann"] }
+  state.record_all([level("ann", 2, 0)], max_facts: 3)
+  state.record_all([level("bo", 3, 0)], max_facts: 3)
 }
 
 fn for_everyone(id: MailingId) -> Mailing {
@@ -33,7 +33,7 @@ fn for_everyone(id: MailingId) -> Mailing {
 
 test "a mailbox comes in pages, and the last has no next" {
   var state = State {}
-  state.record(level("ann", 1, 0))
+  state.record_all([level("ann", 1, 0)])
   for n in 100..200 { state.post(for_everyone("m{n}")) }
 
   first = state.mailbox("ann", none, Moment.epoch())
@@ -77,7 +77,7 @@ fn is_allowed(make_edit: fn(edit State) fails Refusal) -> Bool {
   stacks: Map<names.ItemId, inventory.Stacking> =
     Map.of_pairs([("potion", inventory.Stacking { stack_size: 10 })])
   for player in ["ann", "bo"] {
-    before.record(level(player, 1, 0))
+    before.record_all([level(player, 1, 0)])
     _ = before.collect(player, "gift", Inventory { free_slots: 1, stacks }, Moment.epoch(), "first")
   }
 

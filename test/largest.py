@@ -41,7 +41,9 @@ with server():
             game.do("record", facts=facts(range(first, min(first + 1_000, FACTS - 1))))
 
     # A batch that's refused saves none of its facts, so the player still isn't eligible.
-    assert game.call("record", facts=facts([FACTS - 1, FACTS]))["code"] == "history_full"
+    for size in [2, 1_000]:
+        refused = game.call("record", facts=facts(range(FACTS - 1, FACTS - 1 + size)))
+        assert (refused["code"], refused["players"]) == ("history_full", [player])
     with timed("a login that checks every mailing"):
         assert game.call("login", player=player)["mail"] == []
 
