@@ -1,25 +1,7 @@
 # Notes
 
 ## Open questions
-- **Should a fact that's reported late count?** It does: what matters is when it happened, since
-  reports are most likely to be late after an outage. So that a late report can never take a gift
-  away, a condition can only ask that something *did* happen by the date. "Was still below level 10"
-  and "has never been banned" can't be asked. Beware that `{"stat":"level","at_most":9}` is still
-  accepted, and rewards every veteran who was once reported at level 9 or below.
-- **Who gets a mailing with no conditions?** Every player with a fact dated on or before its date,
-  so an account that's made after an outage gets no compensation for it.
-- **Does a recall take back a claim that isn't confirmed yet?** No. The game may have granted the
-  items already, so the claim is still repeated, and can still be confirmed. So a mistaken gift
-  can still reach those players, however long after the recall they come back.
-- **What if an unconfirmed claim no longer fits the inventory?** It's repeated unchanged, and holds
-  up the player's other gifts until the game has found room and confirmed it. Nobody can cancel a
-  claim. One can be too large from the start: a `collect` that's repeated after its claim was
-  confirmed makes a new claim on the leftovers, for slots that may have been filled since.
-- **How long will histories be?** A login or a collection reads all of the player's facts. README.md
-  has the cost. If most players will have thousands, they should be read by stat and date instead.
-- **What should happen after data is lost?** The server starts on an older backup, or on a log that
-  was cut short, and refuses nothing. Claims that it has forgotten can be made again under new ids,
-  so a game server would grant them twice.
+None.
 
 ## Rules that must always hold
 1. A player never claims more of an item than the mailing granted.
@@ -38,6 +20,19 @@
     they then stood.
 
 ## Other rules
+- A fact that's reported late counts, since what matters is when it happened.
+- A condition is met by any one fact, so it can only ask that something *did* happen by the date.
+  `{"stat":"level","at_most":9}` rewards every veteran who was once reported at level 9 or below.
+- A mailing with no conditions goes to everyone with a fact dated on or before its date.
+- An unconfirmed claim outlives a recall, and can't be cancelled. It holds up that player's other
+  gifts until it's confirmed, even if it no longer fits their inventory.
+- A `collect` that's repeated after its claim was confirmed makes a new claim on the leftovers, for
+  slots that may have been filled since.
+- A player at the limit on facts can never have another, and misses every gift that needs one. A
+  login or a collection reads all of the player's facts, at the cost that README.md gives.
+- The server starts on whatever data it finds, even an older backup or a log that has lost its end.
+  Claims that it has forgotten can then be granted again.
+- Times are kept to the microsecond, and finer digits are dropped.
 - A mailing's id can never be used for a different one, even after a recall.
 - A mailing opens at the first whole millisecond that isn't before its date, for `login` and
   `collect` alike. If the server's clock is set back past that date, the gift is hidden until the

@@ -3,7 +3,7 @@
 A TCP server that stores one gift for millions of players. Staff post a mailing with a date and
 conditions. Game servers report what players have done, ask for a player's mail at login, collect
 what fits the inventory, and confirm once they've granted it. Leftovers stay in the mailbox until
-staff recall them. NOTES.md has the rules and the open questions.
+staff recall them. NOTES.md has the rules.
 
 ## Running it
     stet build
@@ -13,6 +13,11 @@ staff recall them. NOTES.md has the rules and the open questions.
 Each variable is a list of `name:token` pairs, separated by commas. Make real tokens from 16 random
 bytes. There's no TLS, so keep the server on a private network. The data goes in the folder that
 `DATA` names, or in `data`.
+
+**After an older backup is restored, or the end of the log is lost, forgotten claims can be granted
+again.** The server starts on whatever data it finds. Gifts that were claimed since are back in the
+players' mailboxes, and their new claims have new ids, so a game server can't tell that they're
+repeats.
 
 In another bash shell, this posts a gift and collects the part that fits in two slots:
 
