@@ -32,6 +32,9 @@ pub data Mailing is Json {
 
 // Unlike `==`, this compares the order of the items, which decides what gets the free slots.
 pub fn Mailing.is_same_as(self, other: Mailing) -> Bool {
+  // The rule that a stored mailing never changes rests on this.
+  claim if result { self == other and @items.keys() == other.items.keys() }
+
   self == other and @items.entry_list() == other.items.entry_list()
 }
 
