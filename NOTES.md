@@ -18,25 +18,40 @@ None.
 9. A refused post or batch changes nothing.
 10. With the named players' facts left out, a batch that got `history_full` fits the histories as
     they then stood.
+11. A player never claims from two mailings of one group.
+12. Once a player has claimed part of a gift, no fact takes the rest away.
+13. Who qualifies depends only on the facts dated by the mailing's date, and never on the order in
+    which they arrived.
+14. A late fact never costs anyone a mailing whose conditions use only `any` and exclude nobody.
 
 ## Other rules
-- A fact that's reported late counts, since what matters is when it happened.
-- A condition is met by any one fact, so it can only ask that something *did* happen by the date.
-  `{"stat":"level","at_most":9}` rewards every veteran who was once reported at level 9 or below.
+- A fact that's reported late counts, since what matters is when it happened. It can win a player a
+  gift, or cost them one that they haven't claimed from. Seeing a gift at login, or a refused
+  `collect`, secures nothing.
+- A condition judges any one fact, the latest one or their total, and can exclude those who meet it.
+  The default is any one, so `{"stat":"level","at_most":9}` rewards every veteran who was once
+  reported at level 9 or below.
+- A condition whose `since` is after the mailing's date is `impossible`, even for a total or an
+  exclusion.
+- Two facts with the same stat, time and value are one fact, so a total counts them once even if
+  they were separate events.
+- A player's first claim from a group settles it for good, even if that mailing is recalled.
 - A mailing with no conditions goes to everyone with a fact dated on or before its date.
 - An unconfirmed claim outlives a recall, and can't be cancelled. It holds up that player's other
   gifts until it's confirmed, even if it no longer fits their inventory.
 - A `collect` that's repeated after its claim was confirmed makes a new claim on the leftovers, for
   slots that may have been filled since.
-- A player at the limit on facts can never have another, and misses every gift that needs one. A
-  login or a collection reads all of the player's facts, at the cost that README.md gives.
+- A player at the limit on facts can never have another. They miss every gift that needs one, and
+  their latest values and totals stay as they are, so a new ban can't exclude them. A login or a
+  collection reads all of the player's facts, at the cost that README.md gives.
 - The server starts on whatever data it finds, even an older backup or a log that has lost its end.
-  Claims that it has forgotten can then be granted again.
+  Claims that it has forgotten can then be granted again, and no longer settle their groups.
 - Times are kept to the microsecond, and finer digits are dropped.
 - A mailing's id can never be used for a different one, even after a recall.
 - A mailing opens at the first whole millisecond that isn't before its date, for `login` and
   `collect` alike. If the server's clock is set back past that date, the gift is hidden until the
-  clock catches up, though after a step of up to a minute `collect` may still give it.
+  clock catches up, even if it's partly claimed, though after a step of up to a minute `collect` may
+  still give it.
 - Mailings don't expire. Staff recall old ones to stay under the limit on open mailings.
 - A fact can't be corrected or removed. One that's dated in the future counts only for mailings
   whose date is at least as late.
