@@ -8,17 +8,25 @@ type Body = Text where it.size <= 4_096, "must be at most 4096 bytes"
 type Attachments = Items where 1 <= it.size <= 64, "must have 1 to 64 items"
 type Conditions = List<Condition> where it.size <= 8, "must have at most 8 conditions"
 
-// Asks that a stat had a value in this range at some time from `since` to the mailing's date. All
-// of the bounds are included.
+// What a condition judges: any one fact's value, the latest one's, or the sum of them all.
+pub type Measure = any_one | latest | total
+pub Measure is Json { any_one as "any" }
+
+// Asks that a stat's measure is in this range, going by the facts from `since` to the mailing's
+// date. All of the bounds are included.
 pub data Condition {
   stat: Stat,
+  measure: Measure = :any_one,
   at_least: Int? = none,
   at_most: Int? = none,
   since: Moment? = none,
 }
 
 // A bound can be left out, but a null may be a box that staff forgot to fill in.
-pub Condition is Json { null_is_none = false }
+pub Condition is Json {
+  null_is_none = false
+  omits_defaults = true
+}
 
 // What staff post. It never changes afterward.
 pub data Mailing is Json {

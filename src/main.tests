@@ -471,6 +471,77 @@ test "a claim that races a recall is either refused or kept" {
   })
 }
 
+// ## Tiered prizes
+
+const players: List<Text> = ["ann", "bo", "cy", "dee", "eve"]
+const prize = `{"potion":25}`
+
+// Records a fact at noon on a day of 2026, such as "05-20".
+fn record_on(date: Str, player: Str, stat: Str, value: Int) {
+  expect send("game", record(player, stat, value, "2026-{date}T12:00:00Z")) == ok
+}
+
+fn who_sees(id: Str) -> List<Text> { players.filter(player => mail_ids(player).has(id)) }
+
+fn recall_all(ids: [Str]) {
+  for id in ids { expect send("staff", recall.replace("gift", id)) == ok }
+}
+
+// On June 1, Ann is at level 80, Bo at 5 and Cy at 30. Dee has no level, and Eve hasn't joined.
+fn with_players(scenario: fn()) {
+  with_server(() => {
+    move_clock(day * 3_650)
+    record_on("05-20", "ann", "level", 80)
+    record_on("05-01", "ann", "level", 5)
+    record_on("05-10", "ann", "level", 35)
+    record_on("05-01", "bo", "level", 5)
+    record_on("06-02", "bo", "level", 35)
+    record_on("05-15", "cy", "level", 30)
+    record_on("05-15", "cy", "level", 29)
+    record_on("05-03", "dee", "session", 1)
+    record_on("06-02", "eve", "session", 1)
+    scenario()
+  })
+}
+
+const low = post("low", prize, `{"stat":"level","measure":"latest","at_most":29}`)
+const mid = post("mid", prize, `{"stat":"level","measure":"latest","at_least":30,"at_most":59}`)
+const top = post("top", prize, `{"stat":"level","measure":"latest","at_least":60}`)
+
+fn post_level_bands() {
+  for request in [low, mid, top] { expect send("staff", request) == ok }
+
+  expect players.map(mail_ids) == [["top"], ["low"], ["mid"], [], []]
+}
+
+test "each player is in the band of their latest level by the date" {
+  with_players(post_level_bands)
+}
+
+fn reward_totals() {
+  record_on("05-01", "ann", "points", 500)
+  for _ in 0..2 { record_on("05-10", "ann", "points", 60) }
+  record_on("05-11", "ann", "points", 50)
+  expect send("game", record("ann", "points", -10, "2026-06-01T00:00:00Z")) == ok
+  for date in ["05-01", "05-02"] { record_on(date, "dee", "points", 9_223_372_036_854_775_807) }
+
+  for (id, bounds) in [
+    ("hundred", `"since":"2026-05-10T12:00:00Z","at_least":100,"at_most":100`),
+    ("idle", `"at_most":0`),
+    ("vast", `"at_least":9223372036854775807`),
+  ] {
+    condition = `{"stat":"points","measure":"total",BOUNDS}`.replace("BOUNDS", bounds)
+    expect send("staff", post(id, prize, condition)) == ok
+  }
+
+  expect who_sees("hundred") == ["ann"]
+  expect who_sees("idle") == ["bo", "cy"]
+  expect who_sees("vast") == ["dee"]
+  recall_all(["hundred", "idle", "vast"])
+}
+
+test "a total adds up each fact from `since` to the date once" { with_players(reward_totals) }
+
 // ## Access
 
 test "a connection that doesn't begin with a valid token is closed, and runs nothing" {

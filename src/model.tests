@@ -3,7 +3,7 @@
 import ./history { Report }
 import ./inventory { Inventory, Stacking }
 import ./items { Items }
-import ./mailings { Condition, Mailing }
+import ./mailings { Condition, Mailing, Measure }
 import ./refusal { HistoryFull, Refusal }
 import ./state { Claim, Mail, State }
 
@@ -14,7 +14,7 @@ type Item = potion | sword
 type Small = Int where 0 <= it <= 3
 type Few = Int where 1 <= it <= 3
 
-data Test { stat: Stat, least: Small?, most: Small?, since: Small? }
+data Test { stat: Stat, measure: Measure = :any_one, least: Small?, most: Small?, since: Small? }
 type Tests = List<Test> where it.size <= 2
 
 // A mailing of 7 potions and 2 swords, for those who pass the tests.
@@ -58,17 +58,27 @@ fn Offer.granted(self) -> List<(Item, Int)> {
   if @swords_first { [(:sword, 2), (:potion, 7)] } else { [(:potion, 7), (:sword, 2)] }
 }
 
+// The events are one player's, up to the mailing's date.
+fn Test.is_met(self, events: [Event]) -> Bool {
+  var looked_at = List<Event>()
+  for event in events {
+    if event.stat == @stat and event.time >= (@since else 0) { looked_at.push_unique(event) }
+  }
+
+  values = looked_at.sorted_by(event => (event.time, event.value)).map(event => Int(event.value))
+  judged: List<Int> = match @measure {
+    :any_one => values
+    :latest => values.last_items(1)
+    :total => [values.sum()]
+  }
+
+  judged.any(value => (@least else value) <= value <= (@most else value))
+}
+
 fn Model.is_offered(self, player: Player, gift: Str) -> Bool {
   offer = @offers.get(gift) else return false
   events = @events.filter(event => event.player == player and event.time <= offer.date)
-  qualifies = not events.is_empty() and offer.tests.all(it => {
-    events.any(event => {
-      event.stat == it.stat
-        and (it.least else 0) <= event.value <= (it.most else 3)
-        and event.time >= (it.since else 0)
-    })
-  })
-
+  qualifies = not events.is_empty() and offer.tests.all(it => it.is_met(events))
   qualifies and @now >= offer.date and not @recalled.has(gift)
 }
 
@@ -149,6 +159,7 @@ fn Offer.mailing(self, id: Str) -> Mailing {
     as_of: Moment.from_seconds(@date),
     conditions: @tests.map(it => Condition {
       stat: it.stat.name,
+      measure: it.measure,
       at_least: it.least,
       at_most: it.most,
       since: it.since.map(time => Moment.from_seconds(time)),
