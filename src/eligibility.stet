@@ -8,7 +8,9 @@ pub fn is_eligible(history: [Fact], mailing: Mailing) -> Bool {
   claim result == qualifies(history, mailing)
 
   history.any(fact => fact.at <= mailing.as_of)
-    and mailing.conditions.all(condition => is_met(history, condition, mailing.as_of))
+    and mailing.conditions.all(
+      condition => is_met(history, condition, mailing.as_of) != condition.exclude
+    )
 }
 
 fn is_met(history: [Fact], condition: Condition, as_of: Moment) -> Bool {
@@ -48,10 +50,13 @@ fn total(history: [Fact], condition: Condition, as_of: Moment) -> i128 {
   history.sum(fact => i128(if looks_at(condition, fact, as_of) { fact.value } else { 0 }))
 }
 
-// **Eligibility.** By the mailing's date, the player existed and had met each of its conditions.
+// **Eligibility.** By the mailing's date, the player existed, and had met none of its exclusions
+// and each of its other conditions.
 pub spec fn qualifies(history: [Fact], mailing: Mailing) -> Bool {
-  (any fact in history { fact.at <= mailing.as_of })
-    and every condition in mailing.conditions { meets(history, condition, mailing.as_of) }
+  (any fact in history { fact.at <= mailing.as_of }) and every condition in mailing.conditions {
+    is_a_match = meets(history, condition, mailing.as_of)
+    if condition.exclude { not is_a_match } else { is_a_match }
+  }
 }
 
 spec fn meets(history: [Fact], condition: Condition, as_of: Moment) -> Bool {

@@ -75,3 +75,12 @@ test "a total is exact beyond the range of any one value" {
   expect has_total([least, -1], none, least) and not has_total([least, -1], least, none)
   expect has_total([most, most, least, least], -2, -2)
 }
+
+test "an exclusion leaves out just those who meet it, among the players who existed" {
+  measure = each(mailings.Measure.all)
+  mailing = asking([Condition { stat: "banned", measure, at_least: 1, exclude: true }])
+  expect not is_eligible([fact("banned", 1, 100)], mailing)
+  expect is_eligible([fact("banned", 0, 100)], mailing)
+  expect is_eligible([fact("joined", 1, 0), fact("banned", 1, 101)], mailing)
+  expect not is_eligible([fact("joined", 1, 101)], mailing)
+}

@@ -20,6 +20,7 @@ pub data Condition {
   at_least: Int? = none,
   at_most: Int? = none,
   since: Moment? = none,
+  exclude: Bool = false,  // Those who meet it are left out, and all others pass.
 }
 
 // A bound can be left out, but a null may be a box that staff forgot to fill in.

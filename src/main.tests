@@ -518,6 +518,45 @@ test "each player is in the band of their latest level by the date" {
   with_players(post_level_bands)
 }
 
+fn leave_out_the_banned() {
+  record_on("05-05", "ann", "banned", 1)
+  record_on("05-06", "ann", "banned", 0)
+  record_on("05-25", "cy", "banned", 1)
+  record_on("06-02", "bo", "banned", 1)
+
+  not_banned = `{"stat":"banned","measure":"latest","at_least":1,"exclude":true}`
+  expect send("staff", post("clean", prize, not_banned)) == ok
+  expect who_sees("clean") == ["ann", "bo", "dee"]
+  expect login("ann").contains(`{"id":"clean","subject":"s","body":"","items":{"potion":25}}`)
+
+  expect send("staff", post("never", prize, `{"stat":"banned","at_least":1,"exclude":true}`)) == ok
+  expect who_sees("never") == ["bo", "dee"]
+  recall_all(["clean", "never"])
+}
+
+test "a ban leaves a player out, if it stood on the date or if there ever was one" {
+  with_players(leave_out_the_banned)
+}
+
+test "an exclusion counts toward the eight conditions" {
+  eight = List.filled(8, `{"stat":"level"}`).join(",")
+  with_server(() => {
+    expect send("staff", post("eight", prize, eight)) == ok
+    reply = send("staff", post("nine", prize, eight + `,{"stat":"banned","exclude":true}`))
+    expect error_code(reply) == "bad_request" and error_message(reply).contains("at most 8")
+  })
+}
+
+test "an empty range is impossible with any measure, and in an exclusion too" {
+  condition = `{"stat":"level","measure":"MEASURE",RANGE,"exclude":EXCLUDE}`
+    .replace("MEASURE", each("any", "latest", "total"))
+    .replace("RANGE", each(`"at_least":5,"at_most":4`, `"since":"2026-06-01T00:00:01Z"`))
+    .replace("EXCLUDE", each("false", "true"))
+  with_server(() => {
+    expect error_code(send("staff", post("empty", prize, condition))) == "impossible"
+  })
+}
+
 fn reward_totals() {
   record_on("05-01", "ann", "points", 500)
   for _ in 0..2 { record_on("05-10", "ann", "points", 60) }

@@ -14,7 +14,15 @@ type Item = potion | sword
 type Small = Int where 0 <= it <= 3
 type Few = Int where 1 <= it <= 3
 
-data Test { stat: Stat, measure: Measure = :any_one, least: Small?, most: Small?, since: Small? }
+data Test {
+  stat: Stat,
+  measure: Measure = :any_one,
+  least: Small?,
+  most: Small?,
+  since: Small?,
+  exclude: Bool = false,
+}
+
 type Tests = List<Test> where it.size <= 2
 
 // A mailing of 7 potions and 2 swords, for those who pass the tests.
@@ -78,7 +86,9 @@ fn Test.is_met(self, events: [Event]) -> Bool {
 fn Model.is_offered(self, player: Player, gift: Str) -> Bool {
   offer = @offers.get(gift) else return false
   events = @events.filter(event => event.player == player and event.time <= offer.date)
-  qualifies = not events.is_empty() and offer.tests.all(it => it.is_met(events))
+  qualifies = not events.is_empty()
+    and offer.tests.all(it => it.exclude or it.is_met(events))
+    and not offer.tests.any(it => it.exclude and it.is_met(events))
   qualifies and @now >= offer.date and not @recalled.has(gift)
 }
 
@@ -163,6 +173,7 @@ fn Offer.mailing(self, id: Str) -> Mailing {
       at_least: it.least,
       at_most: it.most,
       since: it.since.map(time => Moment.from_seconds(time)),
+      exclude: it.exclude,
     }),
   }
 }
