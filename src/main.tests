@@ -581,6 +581,65 @@ fn reward_totals() {
 
 test "a total adds up each fact from `since` to the date once" { with_players(reward_totals) }
 
+// Collects from a mailing, where potions stack in tens and bows don't stack.
+fn collect_from(id: Str, player: Str, free_slots: Int) -> Text {
+  send("game", collect(player, free_slots).replace("gift", id).replace("sword", "bow"))
+}
+
+fn move_bo_up_before_he_claims() {
+  expect mail_ids("bo") == ["low"]
+  expect error_code(collect_from("low", "bo", 0)) == "no_room"
+  record_on("05-30", "bo", "level", 31)
+  expect mail_ids("bo") == ["mid"]
+  expect error_code(collect_from("low", "bo", 1)) == "no_such_mail"
+}
+
+test "a late fact can cost a player a gift that they've only seen, or had no room for" {
+  with_players(() => {
+    post_level_bands()
+    move_bo_up_before_he_claims()
+  })
+}
+
+test "from the first claim on, only a recall takes the rest of a gift away" {
+  is_confirmed_first = each(false, true)
+  with_players(() => {
+    expect send("staff", post("clean", prize, `{"stat":"banned","exclude":true}`)) == ok
+    first = collect_from("clean", "bo", 1)
+    if is_confirmed_first { expect send("game", confirm("bo", first)) == ok }
+    for player in ["ann", "bo"] { record_on("05-25", player, "banned", 1) }
+
+    lose_power()
+    expect who_sees("clean") == ["bo", "cy", "dee"]
+    expect send("game", confirm("bo", first)) == ok
+    second = collect_from("clean", "bo", 1)
+    expect second != first and second.ends_with(`"items":{"potion":10}}`)
+    expect send("game", confirm("bo", second)) == ok
+
+    recall_all(["clean"])
+    expect login("bo") == empty_mailbox
+    expect error_code(collect_from("clean", "bo", 1)) == "no_such_mail"
+  })
+}
+
+test "a claim that races a late ban gets the whole gift or none of it" {
+  with_players(() => {
+    expect send("staff", post("clean", prize, `{"stat":"banned","exclude":true}`)) == ok
+    sign_in("other-game", game_token)
+    ban = record("bo", "banned", 1, "2026-05-25T12:00:00Z")
+    (reply, banned) = simulate(only: [], () => {
+      tasks.all(() => collect_from("clean", "bo", 1), () => send("other-game", ban))
+    })
+
+    expect banned == ok
+    if is_claim(reply) {
+      expect login("bo").ends_with(`"items":{"potion":15}}]}`)
+    } else {
+      expect error_code(reply) == "no_such_mail" and login("bo") == empty_mailbox
+    }
+  })
+}
+
 // ## Access
 
 test "a connection that doesn't begin with a valid token is closed, and runs nothing" {

@@ -89,7 +89,8 @@ fn Model.is_offered(self, player: Player, gift: Str) -> Bool {
   qualifies = not events.is_empty()
     and offer.tests.all(it => it.exclude or it.is_met(events))
     and not offer.tests.any(it => it.exclude and it.is_met(events))
-  qualifies and @now >= offer.date and not @recalled.has(gift)
+  has_begun = @claims.any(made => made.player == player and made.gift == gift)
+  (qualifies or has_begun) and @now >= offer.date and not @recalled.has(gift)
 }
 
 // Returns what the player can still claim, in the mailing's order.
@@ -312,6 +313,18 @@ fn compare(steps: [Step], fillers: Int) {
 }
 
 test "the mailboxes agree with a plain model" (steps: List<Step>) { compare(steps, fillers: 0) }
+
+// Ann begins a gift that a late report of a higher level would have cost her.
+test "they agree when late facts come after a first claim" (measure: Measure, steps: ShortRun) {
+  too_high = Test { stat: :level, measure, least: 2, most: none, since: none, exclude: true }
+  one_potion = Bag { free_slots: 1, potions: Pile { stack_size: 1, room: 0 }, swords: none }
+  begun: List<Step> = [
+    :post(:second, Offer { date: 2, tests: [too_high] }),
+    :collect(:ann, :second, one_potion),
+  ]
+
+  compare(begun + steps, fillers: 0)
+}
 
 type ShortRun = List<Step> where it.size <= 12
 

@@ -358,7 +358,7 @@ fn State.mail_from(
   claim if result is some(mail) { mail.id == id and @shows_leftovers(player, mail) }
 
   proof @any_history_decides(player, history, id, now)
-  if not posted.is_offered(history, now) { return none }
+  if not @is_offered(player, id, posted, history, now) { return none }
   left = items.minus(posted.mailing.items, @claimed_by(player, id))
   prove every item: Text { left.has(item) == (@left_of(player, id, item) > 0) }
   if left.is_empty() { return none }
@@ -381,8 +381,16 @@ spec fn is_on_page(id: MailingId, after: MailingId?, next: MailingId?) -> Bool {
   (if after is some(earlier) { earlier < id }) and if next is some(last) { id <= last }
 }
 
-fn Posted.is_offered(self, history: [Fact], now: Moment) -> Bool {
-  @status is :open and now >= @mailing.as_of and eligibility.is_eligible(history, @mailing)
+fn State.is_offered(
+  self,
+  player: PlayerId,
+  id: MailingId,
+  posted: Posted,
+  history: [Fact],
+  now: Moment,
+) -> Bool {
+  if posted.status is :recalled or now < posted.mailing.as_of { return false }
+  eligibility.is_eligible(history, posted.mailing) or @claimed.has((player, id))
 }
 
 fn State.claimed_by(self, player: PlayerId, id: MailingId) -> Items {
@@ -495,15 +503,18 @@ fn State.granted_to(self, player: PlayerId, id: MailingId, now: Moment) -> Items
   posted = try @mailings.get(id)
   history = @history_of(player)
   proof @any_history_decides(player, history, id, now)
-  if posted.is_offered(history, now) { posted.mailing.items } else { none }
+  if @is_offered(player, id, posted, history, now) { posted.mailing.items } else { none }
 }
 
-// The mailing is open, its date has come, and the player's stored facts qualify them for it.
+// The mailing is open and its date has come. The player has already claimed from it, or their
+// stored facts qualify them for it.
 spec fn State.offers(self, player: PlayerId, id: MailingId, now: Moment) -> Bool {
   posted = @mailings.row(id) else return false
-  posted.status is :open and posted.mailing.as_of <= now and any history: List<Fact> {
-    @is_history_of(player, history) and eligibility.qualifies(history, posted.mailing)
-  }
+  posted.status is :open
+    and posted.mailing.as_of <= now
+    and (@claimed.row((player, id)) is not none or any history: List<Fact> {
+      @is_history_of(player, history) and eligibility.qualifies(history, posted.mailing)
+    })
 }
 
 // The order in which a player's facts were read makes no difference.
@@ -520,7 +531,8 @@ proof fn State.any_history_decides(
     == (@mailings.row(id) is some(posted)
       and posted.status is :open
       and posted.mailing.as_of <= now
-      and eligibility.qualifies(history, posted.mailing))
+      and (@claimed.row((player, id)) is not none
+        or eligibility.qualifies(history, posted.mailing)))
 }
 
 spec fn State.left_of(self, player: PlayerId, id: MailingId, item: Text) -> Int {
