@@ -1,7 +1,7 @@
 // A mailing is stored once, however many players it's for.
 import json { Json }
 import ./items { Items }
-import ./names { MailingId, Stat }
+import ./names { GroupId, MailingId, Stat }
 
 type Subject = Text where 1 <= it.size <= 256, "must be 1 to 256 bytes"
 type Body = Text where it.size <= 4_096, "must be at most 4096 bytes"
@@ -30,14 +30,17 @@ pub Condition is Json {
 }
 
 // What staff post. It never changes afterward.
-pub data Mailing is Json {
+pub data Mailing {
   id: MailingId,
   subject: Subject,
   body: Body = "",
   items: Attachments,
   as_of: Moment,
   conditions: Conditions,  // This has no default, so that leaving it out can't reward everyone.
+  group: GroupId? = none,  // A player can claim from only one mailing of a group.
 }
+
+pub Mailing is Json { null_is_none = false }
 
 // Unlike `==`, this compares the order of the items, which decides what gets the free slots.
 pub fn Mailing.is_same_as(self, other: Mailing) -> Bool {

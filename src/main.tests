@@ -504,14 +504,24 @@ fn with_players(scenario: fn()) {
   })
 }
 
-const low = post("low", prize, `{"stat":"level","measure":"latest","at_most":29}`)
-const mid = post("mid", prize, `{"stat":"level","measure":"latest","at_least":30,"at_most":59}`)
-const top = post("top", prize, `{"stat":"level","measure":"latest","at_least":60}`)
+fn in_group(group: Str, request: Str) -> Text {
+  request.replace(`"subject"`, `"group":"GROUP","subject"`.replace("GROUP", group))
+}
+
+fn level_band(id: Str, bounds: Str) -> Text {
+  condition = `{"stat":"level","measure":"latest",BOUNDS}`.replace("BOUNDS", bounds)
+  in_group("tier", post(id, prize, condition))
+}
+
+const low = level_band("low", `"at_most":29`)
+const mid = level_band("mid", `"at_least":30,"at_most":59`)
+const top = level_band("top", `"at_least":60`)
 
 fn post_level_bands() {
   for request in [low, mid, top] { expect send("staff", request) == ok }
 
   expect players.map(mail_ids) == [["top"], ["low"], ["mid"], [], []]
+  expect login("ann").ends_with(`"items":{"potion":25},"group":"tier"}]}`)
 }
 
 test "each player is in the band of their latest level by the date" {
@@ -637,6 +647,96 @@ test "a claim that races a late ban gets the whole gift or none of it" {
     } else {
       expect error_code(reply) == "no_such_mail" and login("bo") == empty_mailbox
     }
+  })
+}
+
+fn move_bo_up_after_he_claims() {
+  first = collect_from("mid", "bo", 1)
+  expect first.ends_with(`"mailing":"mid","items":{"potion":10}}`)
+  record_on("05-31", "bo", "level", 60)
+  lose_power()
+  expect login("bo").contains(`"unconfirmed":` + first.replace(`"reply":"claim",`, ""))
+  expect mail_ids("bo") == ["mid"] and login("bo").contains(`"items":{"potion":15}`)
+  expect collect_from("top", "bo", 1) == first
+  expect send("game", confirm("bo", first)) == ok
+  expect error_code(collect_from("top", "bo", 1)) == "no_such_mail"
+
+  second = collect_from("mid", "bo", 2)
+  expect second.ends_with(`"mailing":"mid","items":{"potion":15}}`)
+  expect send("game", confirm("bo", second)) == ok
+  expect error_code(collect_from("mid", "bo", 1)) == "nothing_left"
+  expect error_code(collect_from("top", "bo", 1)) == "no_such_mail"
+  expect login("bo") == empty_mailbox
+}
+
+fn post_choice() {
+  expect send("staff", in_group("pick", post("pick-a", prize))) == ok
+  expect send("staff", in_group("pick", post("pick-b", `{"bow":2}`))) == ok
+}
+
+fn let_ann_choose() {
+  post_choice()
+  expect mail_ids("ann") == ["pick-a", "pick-b", "top"]
+  made = collect_from("pick-b", "ann", 1)
+  expect made.ends_with(`"items":{"bow":1}}`)
+  expect send("game", confirm("ann", made)) == ok
+  expect mail_ids("ann") == ["pick-b", "top"] and login("ann").contains(`"items":{"bow":1}`)
+
+  recall_all(["pick-b"])
+  expect send("staff", in_group("pick", post("pick-c", prize)).replace("06-01", "07-01")) == ok
+  expect mail_ids("ann") == ["top"]
+  expect mail_ids("dee") == ["pick-a", "pick-c"] and mail_ids("eve") == ["pick-c"]
+}
+
+fn post_again_and_wrongly() {
+  expect send("staff", top.replace(":60", `:60,"exclude":false`)) == ok
+  for changed in [
+    top.replace(`"group":"tier",`, ""),
+    top.replace("tier", "pick"),
+    top.replace("latest", "any"),
+    top.replace(":60", `:60,"exclude":true`),
+  ] {
+    expect error_code(send("staff", changed)) == "id_in_use"
+  }
+
+  listed = send("staff", `{"op":"list"}`)
+  expect listed.contains(`[{"stat":"level","measure":"latest","at_least":60}],"group":"tier"}`)
+  expect listed.contains(`[{"stat":"banned","at_least":1,"exclude":true}]}`)
+
+  for (field, value) in [
+    ("measure", `"last"`),
+    ("measure", `"any_one"`),
+    ("measure", "null"),
+    ("measure", "1"),
+    ("measure", `{"latest":[]}`),
+    ("exclude", "null"),
+    ("exclude", "1"),
+    ("exclude", `"true"`),
+    ("group", "null"),
+    ("group", `""`),
+    ("group", `"two words"`),
+    ("group", "1"),
+  ] {
+    next_field = if field == "group" { `"subject"` } else { `"stat"` }
+    request = post("new", prize, `{"stat":"level"}`)
+    reply = send("staff", request.replace(next_field, "\"{field}\":{value},{next_field}"))
+    expect error_code(reply) == "bad_request" and error_message(reply).contains(field)
+    reconnect()
+  }
+
+  empty = `{"stat":"level","at_least":5,"at_most":4,"exclude":true}`
+  expect error_code(send("staff", post("new", prize, empty))) == "impossible"
+}
+
+test "through a whole event, each player gets one tier and one choice" {
+  with_players(() => {
+    post_level_bands()
+    leave_out_the_banned()
+    reward_totals()
+    move_bo_up_before_he_claims()
+    move_bo_up_after_he_claims()
+    let_ann_choose()
+    post_again_and_wrongly()
   })
 }
 

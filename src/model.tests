@@ -4,11 +4,13 @@ import ./history { Report }
 import ./inventory { Inventory, Stacking }
 import ./items { Items }
 import ./mailings { Condition, Mailing, Measure }
+import ./names { GroupId }
 import ./refusal { HistoryFull, Refusal }
 import ./state { Claim, Mail, State }
 
 type Player = ann | anna | bo  // One name begins with another, so their keys are neighbors.
 type Gift = first | second | third
+type Group = first | tier  // One has the name of a gift, which means nothing.
 type Stat = level | rank
 type Item = potion | sword
 type Small = Int where 0 <= it <= 3
@@ -26,7 +28,7 @@ data Test {
 type Tests = List<Test> where it.size <= 2
 
 // A mailing of 7 potions and 2 swords, for those who pass the tests.
-data Offer { date: Small, tests: Tests, swords_first: Bool = false }
+data Offer { date: Small, tests: Tests, group: Group? = none, swords_first: Bool = false }
 
 data Event { player: Player, stat: Stat, value: Small, time: Small }
 type Events = List<Event> where it.size <= 4
@@ -90,7 +92,11 @@ fn Model.is_offered(self, player: Player, gift: Str) -> Bool {
     and offer.tests.all(it => it.exclude or it.is_met(events))
     and not offer.tests.any(it => it.exclude and it.is_met(events))
   has_begun = @claims.any(made => made.player == player and made.gift == gift)
-  (qualifies or has_begun) and @now >= offer.date and not @recalled.has(gift)
+  took_another = offer.group is not none and @claims.any(made => {
+    made.player == player and made.gift != gift and @offers[made.gift].group == offer.group
+  })
+
+  (qualifies or has_begun) and not took_another and @now >= offer.date and not @recalled.has(gift)
 }
 
 // Returns what the player can still claim, in the mailing's order.
@@ -162,6 +168,8 @@ fn ModelClaim.real(self) -> Claim {
   Claim { id: @id, mailing: @gift, items: as_items(counts) }
 }
 
+fn Offer.group_id(self) -> GroupId? { (try @group).name }
+
 fn Offer.mailing(self, id: Str) -> Mailing {
   Mailing {
     id,
@@ -176,6 +184,7 @@ fn Offer.mailing(self, id: Str) -> Mailing {
       since: it.since.map(time => Moment.from_seconds(time)),
       exclude: it.exclude,
     }),
+    group: @group_id(),
   }
 }
 
@@ -197,7 +206,7 @@ fn Bag.inventory(self) -> Inventory {
 
 fn post(edit state: State, edit model: Model, id: Str, offer: Offer) {
   if model.offers.get(id) is some(earlier) {
-    if (earlier.date, earlier.tests) != (offer.date, offer.tests) {
+    if (earlier.date, earlier.tests, earlier.group) != (offer.date, offer.tests, offer.group) {
       expect state.post(offer.mailing(id)) fails Refusal.id_in_use
     } else if model.recalled.has(id) {
       expect state.post(offer.mailing(id)) fails Refusal.recalled
@@ -278,7 +287,13 @@ fn check_mailbox(state: State, model: Model, player: Player) {
   expected = model.offers.keys().sorted().filter_map(id => {
     left = model.left(player, id)
     if left.is_empty() { return none }
-    Mail { id, subject: "Sorry", body: "", items: as_items(left) }
+    Mail {
+      id,
+      subject: "Sorry",
+      body: "",
+      items: as_items(left),
+      group: model.offers[id].group_id(),
+    }
   })
 
   now = Moment.from_seconds(model.now)
@@ -324,6 +339,16 @@ test "they agree when late facts come after a first claim" (measure: Measure, st
   ]
 
   compare(begun + steps, fillers: 0)
+}
+
+test "they agree when two players have a choice of gifts" (group: Group, steps: List<Step>) {
+  choice: List<Step> = [
+    :record([Event { player: :anna, stat: :rank, value: 1, time: 0 }]),
+    :post(:second, Offer { date: 2, tests: [], group }),
+    :post(:third, Offer { date: 1, tests: [], group }),
+  ]
+
+  compare(choice + steps, fillers: 0)
 }
 
 type ShortRun = List<Step> where it.size <= 12

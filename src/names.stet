@@ -3,6 +3,7 @@
 pub type Name = Text where is_name(it), "must be 1 to 64 ASCII letters, digits or punctuation marks"
 
 pub type MailingId = Name
+pub type GroupId = Name
 pub type PlayerId = Name
 pub type ItemId = Name
 pub type Stat = Name

@@ -9,7 +9,7 @@ import ./history { Fact, Report }
 import ./inventory { Inventory }
 import ./items { comes_before, count_of, Items }
 import ./mailings { Mailing }
-import ./names { ClaimId, MailingId, PlayerId, Stat }
+import ./names { ClaimId, GroupId, MailingId, PlayerId, Stat }
 import ./refusal { HistoryFull, Refusal }
 
 // A login reads all of a player's facts. This allows 27 a day for ten years.
@@ -40,6 +40,10 @@ pub data Claim is Json { id: ClaimId, mailing: MailingId, items: Items }
 // The total of one player's claims on one mailing, whether they're confirmed or not.
 data Claimed { items: Items }
 
+// The mailing of a group that a player first claimed from. It's kept by group, so that finding it
+// costs the same however many mailings the group has had.
+data Chosen { mailing: MailingId }
+
 // The tables that grow with the number of players are on disk.
 pub type State {
   mailings: store.Table<MailingId, Posted, store.InMemory, MailingIndexes> = store.Table(),
@@ -47,6 +51,7 @@ pub type State {
   claimed: store.Table<(PlayerId, MailingId), Claimed, store.OnDisk> = store.Table(),
   unconfirmed: store.Table<PlayerId, Claim, store.OnDisk> = store.Table(),
   confirmed: store.Table<(PlayerId, ClaimId), Claim, store.OnDisk> = store.Table(),
+  chosen: store.Table<(PlayerId, GroupId), Chosen, store.OnDisk> = store.Table(),
 }
 
 pub State is store.Tables
@@ -264,7 +269,7 @@ spec fn State.is_history_of(self, player: PlayerId, history: [Fact]) -> Bool {
 // ## Mailboxes
 
 // A mailing as a player sees it, with the items that they haven't claimed.
-pub data Mail { id: MailingId, subject: Text, body: Text, items: Items }
+pub data Mail { id: MailingId, subject: Text, body: Text, items: Items, group: GroupId? }
 
 // One page of a player's mail. If there's more, `next` is the `after` for the following page.
 pub data Mailbox is Json { unconfirmed: Claim?, mail: List<Mail>, next: MailingId? }
@@ -362,19 +367,23 @@ fn State.mail_from(
   left = items.minus(posted.mailing.items, @claimed_by(player, id))
   prove every item: Text { left.has(item) == (@left_of(player, id, item) > 0) }
   if left.is_empty() { return none }
-  Mail { id, subject: posted.mailing.subject, body: posted.mailing.body, items: left }
+  mailing = posted.mailing
+  Mail { id, subject: mailing.subject, body: mailing.body, items: left, group: mailing.group }
 }
 
 spec fn State.is_waiting(self, player: PlayerId, id: MailingId, now: Moment) -> Bool {
   @offers(player, id, now) and @has_leftovers(player, id)
 }
 
-// The mail has its mailing's words, and just the items that the player hasn't claimed.
+// The mail has its mailing's words and group, and just the items that the player hasn't claimed.
 spec fn State.shows_leftovers(self, player: PlayerId, mail: Mail) -> Bool {
   posted = @mailings.row(mail.id) else return false
-  mail.subject == posted.mailing.subject and mail.body == posted.mailing.body and every item: Text {
-    count_of(mail.items, item) == max(@left_of(player, mail.id, item), 0)
-  }
+  mail.subject == posted.mailing.subject
+    and mail.body == posted.mailing.body
+    and mail.group == posted.mailing.group
+    and every item: Text {
+      count_of(mail.items, item) == max(@left_of(player, mail.id, item), 0)
+    }
 }
 
 spec fn is_on_page(id: MailingId, after: MailingId?, next: MailingId?) -> Bool {
@@ -390,7 +399,13 @@ fn State.is_offered(
   now: Moment,
 ) -> Bool {
   if posted.status is :recalled or now < posted.mailing.as_of { return false }
-  eligibility.is_eligible(history, posted.mailing) or @claimed.has((player, id))
+  if not eligibility.is_eligible(history, posted.mailing) and not @claimed.has((player, id)) {
+    return false
+  }
+
+  group = posted.mailing.group else return true
+  chosen = @chosen.get((player, group)) else return true
+  chosen.mailing == id
 }
 
 fn State.claimed_by(self, player: PlayerId, id: MailingId) -> Items {
@@ -467,17 +482,31 @@ pub fn State.collect(
     }
   }
 
-  // Nobody else's mail or claims change, and nor do this player's other gifts.
+  // A new claim settles its mailing's group for this player, and nothing else settles one.
+  claim if is_new and succeeds and @group_of(id) is some(group) {
+    @chosen.row((player, group)) == Chosen { mailing: id }
+      and @chosen.differs_only_at((old self).chosen, (player, group))
+  } else {
+    identical(@chosen, (old self).chosen)
+  }
+
+  // Nobody else's mail or claims change, and nor do this player's gifts outside that group.
   claim if fails { identical(self, old self) }
-  claim identical(self, State { ..old self, claimed: @claimed, unconfirmed: @unconfirmed })
+  claim identical(self, State {
+    ..old self,
+    claimed: @claimed,
+    unconfirmed: @unconfirmed,
+    chosen: @chosen,
+  })
+
   claim @claimed.differs_only_at((old self).claimed, (player, id))
   claim @unconfirmed.differs_only_at((old self).unconfirmed, player)
 
   if @unconfirmed.get(player) is some(earlier) { return earlier }
 
-  granted = @granted_to(player, id, now) else fail Refusal.no_such_mail
+  mailing = @offered_to(player, id, now) else fail Refusal.no_such_mail
   claimed = @claimed_by(player, id)
-  left = items.minus(granted, claimed)
+  left = items.minus(mailing.items, claimed)
   prove every item: Text { left.has(item) == (@left_of(player, id, item) > 0) }
   if left.is_empty() { fail Refusal.nothing_left }
   taken = inventory.fit(left)
@@ -490,31 +519,41 @@ pub fn State.collect(
   total = items.plus(claimed, taken)
   @claimed.put((player, id), Claimed { items: total })
   @unconfirmed.insert(player, made)
+  if mailing.group is some(group) { @chosen.put((player, group), Chosen { mailing: id }) }
   made
 }
 
-// Returns the mailing's attachments, or none if it isn't on offer to this player.
-fn State.granted_to(self, player: PlayerId, id: MailingId, now: Moment) -> Items? {
+// Returns the mailing, or none if it isn't on offer to this player.
+fn State.offered_to(self, player: PlayerId, id: MailingId, now: Moment) -> Mailing? {
   claim (result is not none) == @offers(player, id, now)
-  claim if result is some(granted) {
-    @mailings.row(id) is some(posted) and identical(granted, posted.mailing.items)
+  claim if result is some(mailing) {
+    @mailings.row(id) is some(posted) and identical(mailing, posted.mailing)
   }
 
   posted = try @mailings.get(id)
   history = @history_of(player)
   proof @any_history_decides(player, history, id, now)
-  if @is_offered(player, id, posted, history, now) { posted.mailing.items } else { none }
+  if @is_offered(player, id, posted, history, now) { posted.mailing } else { none }
 }
 
-// The mailing is open and its date has come. The player has already claimed from it, or their
-// stored facts qualify them for it.
+// The mailing is open, its date has come, and the player hasn't chosen another of its group. They
+// have already claimed from it, or their stored facts qualify them for it.
 spec fn State.offers(self, player: PlayerId, id: MailingId, now: Moment) -> Bool {
   posted = @mailings.row(id) else return false
   posted.status is :open
     and posted.mailing.as_of <= now
+    and not @chose_another(player, id)
     and (@claimed.row((player, id)) is not none or any history: List<Fact> {
       @is_history_of(player, history) and eligibility.qualifies(history, posted.mailing)
     })
+}
+
+spec fn State.group_of(self, id: MailingId) -> GroupId? { (try @mailings.row(id)).mailing.group }
+
+spec fn State.chose_another(self, player: PlayerId, id: MailingId) -> Bool {
+  @group_of(id) is some(group)
+    and @chosen.row((player, group)) is some(chosen)
+    and chosen.mailing != id
 }
 
 // The order in which a player's facts were read makes no difference.
@@ -531,6 +570,7 @@ proof fn State.any_history_decides(
     == (@mailings.row(id) is some(posted)
       and posted.status is :open
       and posted.mailing.as_of <= now
+      and not @chose_another(player, id)
       and (@claimed.row((player, id)) is not none
         or eligibility.qualifies(history, posted.mailing)))
 }
