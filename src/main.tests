@@ -592,8 +592,8 @@ fn reward_totals() {
 test "a total adds up each fact from `since` to the date once" { with_players(reward_totals) }
 
 // Collects from a mailing, where potions stack in tens and bows don't stack.
-fn collect_from(id: Str, player: Str, free_slots: Int) -> Text {
-  send("game", collect(player, free_slots).replace("gift", id).replace("sword", "bow"))
+fn collect_from(id: Str, player: Str, free_slots: Int, connection: Str = "game") -> Text {
+  send(connection, collect(player, free_slots).replace("gift", id).replace("sword", "bow"))
 }
 
 fn move_bo_up_before_he_claims() {
@@ -823,6 +823,29 @@ test "whatever fails, a claim that either of two game servers has seen is the on
   })
 }
 
+test "whatever fails, two game servers that race to choose for a player get one gift of the group" {
+  ids: List<Text> = ["pick-a", "pick-b"]
+  with_server(() => {
+    record_ranks()
+    post_choice()
+    for id in ids { sign_in(id, game_token) }
+    replies = simulate(() => tasks.map(ids, id => collect_from(id, "ann", 1, connection: id)))
+
+    reconnect()
+    kept = collect_from("pick-a", "ann", 1)
+    expect replies.filter(is_claim).all(reply => reply == kept)
+    expect send("game", confirm("ann", kept)) == ok
+
+    chosen = json.parse(kept).at("mailing").text()
+    expect mail_ids("ann") == [chosen] and mail_ids("bo") == ids
+    for id in ids {
+      if id != chosen {
+        expect error_code(collect_from(id, "ann", 1)) == "no_such_mail"
+      }
+    }
+  })
+}
+
 test "whatever fails, a recall or a fact that was acknowledged is kept" {
   with_gift(() => {
     expect send("staff", gift.replace("gift", "other")) == ok
@@ -914,5 +937,18 @@ test "a claim that can't be saved is never shown, and can be made again later" {
 
     set_disk_fault(:ok)
     expect send("game", collect("ann", 2)).ends_with(`{"potion":20}}`)
+  })
+}
+
+test "a claim that can't be saved doesn't settle its group" {
+  with_players(() => {
+    post_choice()
+    set_disk_fault(:full)
+    expect error_code(collect_from("pick-a", "ann", 1)) == "unavailable"
+    expect mail_ids("ann") == ["pick-a", "pick-b"]
+
+    set_disk_fault(:ok)
+    expect collect_from("pick-b", "ann", 1).ends_with(`{"bow":1}}`)
+    expect mail_ids("ann") == ["pick-b"]
   })
 }

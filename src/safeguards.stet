@@ -101,6 +101,29 @@ pub State is saved_state.Stored {
     kept_endings = tx.keeps_rule("a confirmation ends an unconfirmed claim", receipts_have_claims)
     proved require kept_endings
 
+    // This rule and the next keep a player's claims in a group to one mailing.
+    choices_are_fixed = after.chosen.all_old_rows(before.chosen, _ => false)
+    kept_choices = tx.keeps_rule("a group is settled for good", choices_are_fixed)
+    proved require kept_choices
+
+    claims_are_chosen = after.claimed.all_changes(before.claimed, ((player, id), _, _) => {
+      group = before.mailings.get(id)?.mailing.group else return true
+      after.chosen.get((player, group)) == Chosen { mailing: id }
+    })
+
+    kept_groups = tx.keeps_rule("a claim in a group is on the chosen mailing", claims_are_chosen)
+    proved require kept_groups
+
+    // Otherwise a player could lose a group's gifts without getting any of them.
+    choices_have_claims = after.chosen.all_changes(before.chosen, ((player, group), _, later) => {
+      chosen = later else return true
+      before.mailings.get(chosen.mailing)?.mailing.group == group
+        and after.claimed.has((player, chosen.mailing))
+    })
+
+    kept_offers = tx.keeps_rule("only a claim from a group settles it", choices_have_claims)
+    proved require kept_offers
+
     // This one isn't checked as the server runs, since it would read the player's history again.
     if not tx.skips_proof {
       proved require every player: PlayerId {

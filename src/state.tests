@@ -69,7 +69,7 @@ fn potions(count: items.Count) -> Items { Map.of_pairs([("potion", count)]) }
 
 // Returns whether the rules allow an edit. Before it, "gift" and "other" are open, "old" is
 // recalled, Ann has an unconfirmed claim on 10 of the gift's 25 potions, and Bo has a confirmed
-// one.
+// one. "red" and "blue" are in the group "color", and Di has a confirmed claim on 10 from "red".
 fn is_allowed(make_edit: fn(edit State) fails Refusal) -> Bool {
   var before = State {}
   for id in ["gift", "other", "old"] { before.post(for_everyone(id)) }
@@ -82,6 +82,11 @@ fn is_allowed(make_edit: fn(edit State) fails Refusal) -> Bool {
   }
 
   before.confirm("bo", "first")
+
+  for id in ["red", "blue"] { before.post(Mailing { ..for_everyone(id), group: "color" }) }
+  before.record_all([level("di", 1, 0)])
+  _ = before.collect("di", "red", Inventory { free_slots: 1, stacks }, Moment.epoch(), "first")
+  before.confirm("di", "first")
 
   var after = copy before, tx = saved_state.fake_tx("", Moment.epoch())
   make_edit(edit after)
@@ -186,4 +191,26 @@ test "no change can alter a mailing, undo a recall or forget a fact" {
 
   expect not is_allowed(state => state.mailings.remove("old"))
   expect not is_allowed(state => state.facts.remove(("ann", "level", Moment.epoch(), 1)))
+}
+
+test "no change can claim from a second mailing of a group" {
+  expect is_allowed(state => state.force_claim("di", "red", count: 1, total: 11))
+  expect not is_allowed(state => state.force_claim("di", "blue", count: 1, total: 1))
+  expect not is_allowed(state => state.chosen.remove(("di", "color")))
+  expect not is_allowed(state => {
+    state.force_claim("di", "blue", count: 1, total: 1)
+    state.chosen.put(("di", "color"), Chosen { mailing: "blue" })
+  })
+}
+
+test "a group is settled with a player's first claim from it, and in no other way" {
+  blue = Chosen { mailing: "blue" }
+  expect is_allowed(state => {
+    state.force_claim("bo", "blue", count: 1, total: 1)
+    state.chosen.put(("bo", "color"), blue)
+  })
+
+  expect not is_allowed(state => state.force_claim("bo", "blue", count: 1, total: 1))
+  expect not is_allowed(state => state.chosen.put(("bo", "color"), blue))
+  expect not is_allowed(state => state.chosen.put(("bo", "color"), Chosen { mailing: "gift" }))
 }
