@@ -50,6 +50,15 @@ pub fn Mailing.is_same_as(self, other: Mailing) -> Bool {
   self == other and @items.entry_list() == other.items.entry_list()
 }
 
+// False if a player who qualifies always will, whatever else is reported.
+pub fn Mailing.can_be_lost(self) -> Bool {
+  claim result == not every condition in @conditions {
+    condition.measure is :any_one and not condition.exclude
+  }
+
+  @conditions.any(condition => condition.exclude or condition.measure is not :any_one)
+}
+
 // True if a condition has an empty range, which can only be a mistake.
 pub fn Mailing.is_impossible(self) -> Bool {
   claim result == any condition in @conditions {

@@ -399,9 +399,11 @@ fn State.is_offered(
   now: Moment,
 ) -> Bool {
   if posted.status is :recalled or now < posted.mailing.as_of { return false }
-  if not eligibility.is_eligible(history, posted.mailing) and not @claimed.has((player, id)) {
-    return false
-  }
+
+  // Whoever claimed from a mailing that can't be lost is still eligible, so that needs no lookup.
+  is_theirs = eligibility.is_eligible(history, posted.mailing)
+    or (posted.mailing.can_be_lost() and @claimed.has((player, id)))
+  if not is_theirs { return false }
 
   group = posted.mailing.group else return true
   chosen = @chosen.get((player, group)) else return true
@@ -536,16 +538,17 @@ fn State.offered_to(self, player: PlayerId, id: MailingId, now: Moment) -> Maili
   if @is_offered(player, id, posted, history, now) { posted.mailing } else { none }
 }
 
-// The mailing is open, its date has come, and the player hasn't chosen another of its group. They
-// have already claimed from it, or their stored facts qualify them for it.
+// The mailing is open, its date has come, and the player hasn't chosen another of its group. Their
+// stored facts qualify them for it, or it's one that could be lost and they've claimed from it.
 spec fn State.offers(self, player: PlayerId, id: MailingId, now: Moment) -> Bool {
   posted = @mailings.row(id) else return false
   posted.status is :open
     and posted.mailing.as_of <= now
     and not @chose_another(player, id)
-    and (@claimed.row((player, id)) is not none or any history: List<Fact> {
-      @is_history_of(player, history) and eligibility.qualifies(history, posted.mailing)
-    })
+    and ((posted.mailing.can_be_lost() and @claimed.row((player, id)) is not none)
+      or any history: List<Fact> {
+        @is_history_of(player, history) and eligibility.qualifies(history, posted.mailing)
+      })
 }
 
 spec fn State.group_of(self, id: MailingId) -> GroupId? { (try @mailings.row(id)).mailing.group }
@@ -571,7 +574,7 @@ proof fn State.any_history_decides(
       and posted.status is :open
       and posted.mailing.as_of <= now
       and not @chose_another(player, id)
-      and (@claimed.row((player, id)) is not none
+      and ((posted.mailing.can_be_lost() and @claimed.row((player, id)) is not none)
         or eligibility.qualifies(history, posted.mailing)))
 }
 

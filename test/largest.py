@@ -59,6 +59,30 @@ with server():
     assert claim["items"] == items
     game.do("confirm", player=player, id=claim["id"])
 
+    # The other measures look at every fact. Only a mailing's last condition turns the player away.
+    open_ids = [name(i) for i in range(MAILINGS)]
+    for measure, value in [("latest", FACTS - 1), ("total", sum(range(FACTS)))]:
+        for listed in open_ids:
+            staff.do("recall", id=listed)
+        exactly = {"stat": stat, "measure": measure, "at_least": value, "at_most": value}
+        tier = gift | {"group": name(measure), "conditions": [exactly] * 8}
+        closed = tier | {"conditions": [exactly] * 7 + [exactly | {"exclude": True}]}
+        open_ids = [name(f"{measure}-{i:03}") for i in range(MAILINGS)]
+        for listed in open_ids[:-2]:
+            staff.do("post", id=listed, **closed)
+        for listed in open_ids[-2:]:
+            staff.do("post", id=listed, **tier)
+
+        with timed(f"a login that checks the {measure} for every mailing"):
+            mailbox = game.call("login", player=player)
+        assert [mail["id"] for mail in mailbox["mail"]] == open_ids[-2:]
+        with timed(f"claiming the largest gift by the {measure}"):
+            claim = game.call("collect", player=player, mailing=open_ids[-1], inventory=inventory)
+        assert claim["items"] == items
+        game.do("confirm", player=player, id=claim["id"])
+        other = game.call("collect", player=player, mailing=open_ids[-2], inventory=inventory)
+        assert other["code"] == "no_such_mail"
+
     empty_batch = b'{"op":"record","facts":[]}'
     assert game.send(empty_batch.ljust(1 << 20)) == OK
     assert game.send(empty_batch.ljust((1 << 20) + 1))["code"] == "too_long"
