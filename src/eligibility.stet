@@ -14,6 +14,8 @@ pub fn is_eligible(history: [Fact], mailing: Mailing) -> Bool {
 }
 
 fn is_met(history: [Fact], condition: Condition, as_of: Moment) -> Bool {
+  claim result == meets(history, condition, as_of)
+
   match condition.measure {
     :any_one =>
       history.any(fact => is_in_range(fact.value, condition) and looks_at(condition, fact, as_of))
@@ -35,8 +37,22 @@ fn is_in_range(value: i128, condition: Condition) -> Bool {
 
 // If several facts share the latest time, the highest value counts.
 fn latest(history: [Fact], condition: Condition, as_of: Moment) -> Int? {
+  claim match result {
+    some(value) => any fact in history {
+      is_latest(fact, history, condition, as_of) and fact.value == value
+    }
+    none => every fact in history { not counts(fact, condition, as_of) }
+  }
+
   var newest: (Moment, Int)? = none
-  for fact in history {
+  for done, fact in history {
+    invariant match newest {
+      some(known) => any seen in history[..done] {
+        is_latest(seen, history[..done], condition, as_of) and (seen.at, seen.value) == known
+      }
+      none => every seen in history[..done] { not counts(seen, condition, as_of) }
+    }
+
     if not looks_at(condition, fact, as_of) { continue }
     if newest is some(known) and known >= (fact.at, fact.value) { continue }
     newest = (fact.at, fact.value)
@@ -47,6 +63,8 @@ fn latest(history: [Fact], condition: Condition, as_of: Moment) -> Int? {
 
 // An i128 holds the sum of any list of Ints.
 fn total(history: [Fact], condition: Condition, as_of: Moment) -> i128 {
+  claim result == sum_of(history, condition, as_of)
+
   history.sum(fact => i128(if looks_at(condition, fact, as_of) { fact.value } else { 0 }))
 }
 
@@ -91,21 +109,57 @@ spec fn sum_of(history: [Fact], condition: Condition, as_of: Moment) -> Int {
   history.sum(fact => if counts(fact, condition, as_of) { fact.value } else { 0 })
 }
 
-// A mailing is refused as impossible only if no history at all could qualify for it.
-pub proof fn impossible_mailings_reach_nobody(history: [Fact], mailing: Mailing) {
-  claim if mailing.is_impossible() { not qualifies(history, mailing) }
+// A mailing is refused as impossible only if one of its conditions ignores what players have done:
+// nobody can meet it, or it's a total that's 0 for everyone.
+pub proof fn impossible_mailings_judge_nobody(history: [Fact], mailing: Mailing) {
+  claim if mailing.is_impossible() {
+    any condition in mailing.conditions {
+      not meets(history, condition, mailing.as_of)
+        or (condition.measure is :total
+          and every fact in history { not counts(fact, condition, mailing.as_of) })
+    }
+  }
+
+  claim if mailing.is_impossible() and not mailing.can_be_lost() { not qualifies(history, mailing) }
 }
 
-// Nothing that a player does after the date wins them a gift or costs them one.
+// Nothing that a player does after the date wins them a gift or costs them one, and nor does the
+// order of their facts.
 pub proof fn later_facts_change_nothing(a: [Fact], b: [Fact], mailing: Mailing) {
+  require a.all_distinct(it => it), b.all_distinct(it => it)
   require every fact in a { fact.at > mailing.as_of or b.has(fact) }
   require every fact in b { fact.at > mailing.as_of or a.has(fact) }
 
   claim qualifies(a, mailing) == qualifies(b, mailing)
+
+  prove every condition in mailing.conditions {
+    meets(a, condition, mailing.as_of) == meets(b, condition, mailing.as_of)
+  } by {
+    same_facts_same_sum(a, b, condition, mailing.as_of)
+  }
 }
 
-// A player who logs in after a late report gets every gift that they'd have got before it.
+proof fn same_facts_same_sum(a: [Fact], b: [Fact], condition: Condition, as_of: Moment) {
+  require a.all_distinct(it => it), b.all_distinct(it => it)
+  require every fact in a { fact.at > as_of or b.has(fact) }
+  require every fact in b { fact.at > as_of or a.has(fact) }
+
+  claim sum_of(a, condition, as_of) == sum_of(b, condition, as_of)
+  decreases a.size
+
+  if a.size == 0 { return }
+  last = a[a.size - 1]
+  if b.find(last) is some(at) {
+    distinct_without(b, at, it => it)
+    same_facts_same_sum(a[..a.size - 1], b.without(at), condition, as_of)
+  } else {
+    same_facts_same_sum(a[..a.size - 1], b, condition, as_of)
+  }
+}
+
+// A late report costs nobody a gift whose conditions use only `any` and exclude nobody.
 pub proof fn more_facts_never_cost_a_gift(earlier: [Fact], later: [Fact], mailing: Mailing) {
+  require not mailing.can_be_lost()
   require every fact in earlier { later.has(fact) }
 
   claim if qualifies(earlier, mailing) { qualifies(later, mailing) }

@@ -1,5 +1,5 @@
 // The rules that every change to the stored data has to follow. Each is proved of the commands, and
-// all but the last are also checked before a change is saved.
+// all but the last two are also checked before a change is saved.
 part of state
 
 pub State is saved_state.Stored {
@@ -124,14 +124,66 @@ pub State is saved_state.Stored {
     kept_offers = tx.keeps_rule("only a claim from a group settles it", choices_have_claims)
     proved require kept_offers
 
-    // This one isn't checked as the server runs, since it would read the player's history again.
+    // These aren't checked as the server runs, since they'd read a history again, or every claim.
     if not tx.skips_proof {
       proved require every player: PlayerId {
         if before.unconfirmed.row(player) is none and after.unconfirmed.row(player) is some(made) {
           before.offers(player, made.mailing, tx.now)
         }
       }
+
+      proved require if before.has_every_choice() { after.has_every_choice() }
     }
+  }
+}
+
+// Whatever a player has claimed from is stored, and if it has a group, it's their choice there.
+spec fn State.has_every_choice(self) -> Bool {
+  every player: PlayerId, id: MailingId {
+    if @claimed.row((player, id)) is not none {
+      @mailings.row(id) is not none
+        and if @group_of(id) is some(group) {
+          @chosen.row((player, group)) == Chosen { mailing: id }
+        }
+    }
+  }
+}
+
+pub proof fn new_state_has_every_choice() { claim State {}.has_every_choice() }
+
+// **Groups.** A player never claims from two mailings of one group.
+pub proof fn one_mailing_per_group(state: State, player: PlayerId, a: MailingId, b: MailingId) {
+  require state.has_every_choice()
+  require state.claimed.row((player, a)) is not none, state.claimed.row((player, b)) is not none
+
+  claim if a != b and state.group_of(a) is some(group) { state.group_of(b) != group }
+}
+
+// **Late facts.** A gift that was offered, and that the player has claimed from, is still offered
+// in any later state in which it isn't recalled. The rules above say that no fact is forgotten.
+pub proof fn claimed_gifts_stay(
+  earlier: State,
+  later: State,
+  player: PlayerId,
+  id: MailingId,
+  then: Moment,
+  now: Moment,
+) {
+  require earlier.offers(player, id, then), then <= now
+  require later.has_every_choice(), later.claimed.row((player, id)) is not none
+  require identical(later.mailings.row(id), earlier.mailings.row(id))
+  require every fact: Fact {
+    if earlier.knows(player, fact) { later.knows(player, fact) }
+  }
+
+  claim later.offers(player, id, now)
+
+  if later.mailings.row(id) is some(posted) and not posted.mailing.can_be_lost() {
+    eligibility.more_facts_never_cost_a_gift(
+      earlier.stored_history(player),
+      later.stored_history(player),
+      posted.mailing,
+    )
   }
 }
 

@@ -262,8 +262,18 @@ fn State.history_of(self, player: PlayerId) -> List<Fact> {
   @facts.all().under(player).keys().map(((_, stat, at, value)) => Fact { stat, value, at })
 }
 
+// It has each of the player's stored facts once, which matters to a total.
 spec fn State.is_history_of(self, player: PlayerId, history: [Fact]) -> Bool {
-  every fact: Fact { history.has(fact) == @knows(player, fact) }
+  history.all_distinct(it => it) and every fact: Fact { history.has(fact) == @knows(player, fact) }
+}
+
+spec fn State.stored_history(self, player: PlayerId) -> [Fact] {
+  opaque
+
+  claim @is_history_of(player, result)
+
+  rows = @facts.entries().filter(row => row.0.0 == player)
+  rows.map(row => Fact { stat: row.0.1, value: row.0.3, at: row.0.2 })
 }
 
 // ## Mailboxes
@@ -362,7 +372,6 @@ fn State.mail_from(
   claim (result is not none) == @is_waiting(player, id, now)
   claim if result is some(mail) { mail.id == id and @shows_leftovers(player, mail) }
 
-  proof @any_history_decides(player, history, id, now)
   if not @is_offered(player, id, posted, history, now) { return none }
   left = items.minus(posted.mailing.items, @claimed_by(player, id))
   prove every item: Text { left.has(item) == (@left_of(player, id, item) > 0) }
@@ -398,6 +407,10 @@ fn State.is_offered(
   history: [Fact],
   now: Moment,
 ) -> Bool {
+  proved require identical(@mailings.row(id), some(posted)) and @is_history_of(player, history)
+  claim result == @offers(player, id, now)
+
+  proof @any_history_decides(player, history, posted.mailing)
   if posted.status is :recalled or now < posted.mailing.as_of { return false }
 
   // Whoever claimed from a mailing that can't be lost is still eligible, so that needs no lookup.
@@ -534,7 +547,6 @@ fn State.offered_to(self, player: PlayerId, id: MailingId, now: Moment) -> Maili
 
   posted = try @mailings.get(id)
   history = @history_of(player)
-  proof @any_history_decides(player, history, id, now)
   if @is_offered(player, id, posted, history, now) { posted.mailing } else { none }
 }
 
@@ -546,9 +558,7 @@ spec fn State.offers(self, player: PlayerId, id: MailingId, now: Moment) -> Bool
     and posted.mailing.as_of <= now
     and not @chose_another(player, id)
     and ((posted.mailing.can_be_lost() and @claimed.row((player, id)) is not none)
-      or any history: List<Fact> {
-        @is_history_of(player, history) and eligibility.qualifies(history, posted.mailing)
-      })
+      or eligibility.qualifies(@stored_history(player), posted.mailing))
 }
 
 spec fn State.group_of(self, id: MailingId) -> GroupId? { (try @mailings.row(id)).mailing.group }
@@ -560,22 +570,13 @@ spec fn State.chose_another(self, player: PlayerId, id: MailingId) -> Bool {
 }
 
 // The order in which a player's facts were read makes no difference.
-proof fn State.any_history_decides(
-  self,
-  player: PlayerId,
-  history: List<Fact>,
-  id: MailingId,
-  now: Moment,
-) {
+proof fn State.any_history_decides(self, player: PlayerId, history: [Fact], mailing: Mailing) {
   require @is_history_of(player, history)
 
-  claim @offers(player, id, now)
-    == (@mailings.row(id) is some(posted)
-      and posted.status is :open
-      and posted.mailing.as_of <= now
-      and not @chose_another(player, id)
-      and ((posted.mailing.can_be_lost() and @claimed.row((player, id)) is not none)
-        or eligibility.qualifies(history, posted.mailing)))
+  claim eligibility.qualifies(history, mailing)
+    == eligibility.qualifies(@stored_history(player), mailing)
+
+  eligibility.later_facts_change_nothing(history, @stored_history(player), mailing)
 }
 
 spec fn State.left_of(self, player: PlayerId, id: MailingId, item: Text) -> Int {
