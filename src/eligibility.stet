@@ -150,7 +150,6 @@ proof fn same_facts_same_sum(a: [Fact], b: [Fact], condition: Condition, as_of: 
   if a.size == 0 { return }
   last = a[a.size - 1]
   if b.find(last) is some(at) {
-    distinct_without(b, at, it => it)
     same_facts_same_sum(a[..a.size - 1], b.without(at), condition, as_of)
   } else {
     same_facts_same_sum(a[..a.size - 1], b, condition, as_of)

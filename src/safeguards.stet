@@ -178,6 +178,7 @@ pub proof fn claimed_gifts_stay(
 
   claim later.offers(player, id, now)
 
+  // The claim keeps a gift that could be lost. For any other, the player still qualifies.
   if later.mailings.row(id) is some(posted) and not posted.mailing.can_be_lost() {
     eligibility.more_facts_never_cost_a_gift(
       earlier.stored_history(player),
