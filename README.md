@@ -19,6 +19,9 @@ again.** The server starts on whatever data it finds. Gifts that were claimed si
 players' mailboxes, and their new claims have new ids, so a game server can't tell that they're
 repeats.
 
+Data from before measures, exclusions and groups opens as it is. Take a backup first if you may want
+to go back, since an older build refuses data that uses them.
+
 In another bash shell, this posts a gift and collects the part that fits in two slots:
 
     exec 3<> /dev/tcp/127.0.0.1/9000 4<> /dev/tcp/127.0.0.1/9000
@@ -44,7 +47,7 @@ disk before its reply is sent, and any request is safe to send again. Fields wit
 | `op` | From | Fields | `reply` |
 |-|-|-|-|
 | `hello` | anyone | `token` | `ok` |
-| `post` | staff | `id`, `subject`, `body?`, `items`, `as_of`, `conditions` | `ok` |
+| `post` | staff | `id`, `subject`, `body?`, `items`, `as_of`, `conditions`, `group?` | `ok` |
 | `recall` | staff | `id` | `ok` |
 | `list` | staff | `after?` | `mailings`, with `mailings` and `next?` |
 | `record` | game | `facts`, each with `player`, `stat`, `value` and `at` | `ok` |
@@ -53,23 +56,61 @@ disk before its reply is sent, and any request is safe to send again. Fields wit
 | `confirm` | game | `player`, `id` | `ok` |
 
 Times are RFC 3339. Lists come in pages of 50, in order of id. If a reply has `next`, send that as
-`after` to get the following page. Only `after` may be `null`, which asks for the first page.
+`after` to get the following page. Only `after` may be `null`, which asks for the first page. A
+`null` in any other field gets `bad_request`.
 
-**Conditions.** A player is eligible if they have a fact dated no later than `as_of`, and meet every
-condition. A condition has a `stat`, and optionally `at_least`, `at_most` and `since`. It's met if
-*any one* fact about that stat has a value in the range and a time from `since` to `as_of`, bounds
-included. A bound that's left out is no bound, but one that's `null` gets `bad_request`. A mailing
-whose `as_of` is still to come stays hidden until then.
+**Conditions.** A player is eligible if they have a fact dated no later than `as_of`, and pass every
+condition. A mailing whose `as_of` is still to come stays hidden until then. A condition has a
+`stat`, and optionally `measure`, `at_least`, `at_most`, `since` and `exclude`. It looks at the
+player's facts about that stat from `since` to `as_of`, and is met if their measure is from
+`at_least` to `at_most`. All bounds are included, and one that's left out is no bound.
+
+| `measure` | What has to be in the range | With no facts |
+|-|-|-|
+| `any`, the default | the value of any one of the facts | not met |
+| `latest` | the value with the latest time, or the highest of several at that time | not met |
+| `total` | the exact sum of the values, in which a repeated fact counts once | 0 |
+
+A player passes a condition by meeting it. With `"exclude":true`, those who meet it are left out,
+and all others pass. An empty range of values or times gets `impossible`, even in an exclusion.
+`list` leaves out a `measure` or an `exclude` that has its default.
 
 | For players who | Write |
 |-|-|
-| had reached level 30 | `{"stat":"level","at_least":30}` |
+| had ever reached level 30 | `{"stat":"level","at_least":30}` |
 | played on the day of an outage | `{"stat":"session","since":"2026-05-31T00:00:00Z"}` |
-| finished an event in the top 100 | `{"stat":"spring_cup_rank","at_most":100}` |
+| finished an event in the top 100 | `{"stat":"cup_rank","measure":"latest","at_most":100}` |
+| earned 1,000 points since May 1 | `{"stat":"points","measure":"total","at_least":1000,"since":"2026-05-01T00:00:00Z"}` |
+| weren't banned on the date | `{"stat":"banned","measure":"latest","at_least":1,"exclude":true}` |
+| had never been banned | `{"stat":"banned","at_least":1,"exclude":true}` |
+
+Report `points` as each amount that's earned, and `banned` as 1 for a ban and 0 when it's lifted.
+
+**Late facts.** Until a player's first claim on a mailing, `login` and `collect` judge them by the
+facts that are stored at that moment. So a late report can cost them a gift that they've seen, if it
+has a `latest`, a `total` or an exclusion. From the first claim on, confirmed or not, the rest of
+the gift stays until it's collected or recalled.
+
+**Groups.** A player can claim from only one mailing of a `group`, which is a name that has nothing
+to do with mailing ids. Until they do, `login` shows each one that they qualify for, so a group can
+also offer a choice of gifts. Each entry in `mail` has `id`, `subject`, `body`, `items` and
+`group?`, so that the game can warn them before they choose.
+
+The first claim, confirmed or not, settles the group for good. Its other mailings leave that
+player's mailbox, and get `no_such_mail`. That includes those posted later, and stays so if the
+chosen one is recalled, so give each event a new group.
+
+For level bands, post one mailing for each. The group stops a late fact from winning a player a
+second band:
+
+    {"op":"post","id":"low","group":"june-tier",…,"conditions":[{"stat":"level","measure":"latest","at_most":29}]}
+    {"op":"post","id":"mid","group":"june-tier",…,"conditions":[{"stat":"level","measure":"latest","at_least":30,"at_most":59}]}
+    {"op":"post","id":"top","group":"june-tier",…,"conditions":[{"stat":"level","measure":"latest","at_least":60}]}
 
 **Reposting.** A post with an id that's in use changes nothing. It gets the first of these that
 applies:
-1. `id_in_use`, if it differs in anything but the order of its items.
+1. `id_in_use`, if it differs in anything but the order of its items. Spelling out a default is no
+   difference.
 2. `recalled`, if the mailing has been recalled. It stays recalled.
 3. `order_differs`, if its items are in another order. The gift is already posted, in its first
    order, so don't send it again under another id.
@@ -107,35 +148,44 @@ Of every change that the server can save (src/safeguards.stet):
   claim. Facts and confirmations are never removed.
 - A mailing never changes, even in the order of its items. A recall is never undone, and no claim is
   made after one.
-- A new claim is on an open mailing whose date has come, and for which the player's stored facts
-  qualify them.
+- A player's choice in a group never changes. Each of their claims in the group is on the mailing
+  that they chose, and there's no choice without a claim.
+- A new claim is on a mailing that's *offered* to the player. That means that it's open, its date
+  has come, they haven't chosen another of its group, and either their stored facts qualify them or
+  they've claimed from it before.
 
-All but the last are also checked as the server runs, before each change is saved.
+All but the last are also checked as the server runs, before each change is saved. From those, it's
+proved of any store that began empty that:
+- A player never claims from two mailings of one group.
+- A gift that a player has claimed from stays offered until it's recalled, whatever is reported, so
+  long as the clock isn't set back.
 
 Of each request (src/state.stet, src/inventory.stet and src/eligibility.stet):
 - **`post`** succeeds only if the mailing is then open just as it was given, with its items in that
   order. A repost gets the answer that's listed above. A new mailing is refused just when a
-  condition has an empty range, which nobody could have met, or 1,000 are open. A repost or a
-  refused post changes nothing.
+  condition has an empty range, or 1,000 are open. A repost or a refused post changes nothing.
 - **`recall`** marks any mailing that exists. Neither it nor `post` touches anything else.
 - **`record`** stores every fact in the batch, and no other. It's refused just when its new facts
   would take a player past 100,000. It then changes nothing, and names exactly those players, once
   each and in order.
 - **`login`** shows the unconfirmed claim, and exactly the gifts that are offered to the player and
-  have something left, each with just what's left. Its pages are in order, and skip and repeat
-  nothing.
+  have something left, each with its group and just what's left. Its pages are in order, and skip
+  and repeat nothing.
 - **`collect`** returns the unconfirmed claim if there is one, and changes nothing. Otherwise it
   makes a claim just when the gift is offered to the player and some of what's left has room, and
   gives the right refusal if not. A mailing whose date is still to come gets the same refusal as a
-  missing one.
+  missing one. A new claim settles its mailing's group, and a refusal settles nothing.
 - A new claim fits the inventory, and what's left of the gift goes down by just what the claim
   holds. It leaves a listed item behind only if its stacks are full and no slot is free. Free slots
   go to the items in the mailing's order.
 - **`confirm`** ends the unconfirmed claim if it has that id. Any other id changes nothing, and is
   accepted only if that player confirmed it before.
 - Neither `collect` nor `confirm` changes anything of another player's.
-- Facts dated after a mailing's date make no difference to who qualifies, and adding facts never
-  disqualifies anyone.
+- Who qualifies is just as the measures and exclusions above say. A total can't overflow, and counts
+  each stored fact once.
+- Neither the order of the facts, nor those dated after a mailing's date, make a difference to who
+  qualifies. Adding facts disqualifies nobody from a mailing whose conditions use only `any` and
+  exclude nobody.
 
 Of who may do what (src/access.stet, src/talk.stet, src/commands.stet and src/main.stet):
 - A request runs only on a connection that has signed in, and only in the role that its token was
@@ -170,6 +220,7 @@ passing that check. That ids differ between players rests on the library.
   the same reply whatever they resemble. How long a reply takes isn't tested.
 - That acknowledged writes survive crashes and disk faults, that a batch is saved whole or not at
   all, and that game servers can race (src/main.tests).
+- That data from before measures, exclusions and groups keeps its meaning (test/old_data.py).
 - Whole sequences of requests, against a plain model (src/model.tests).
 - The largest requests (test/largest.py), full histories (test/full_histories.py), and two million
   players (slow/millions.py).
@@ -181,4 +232,8 @@ With two million players of two facts each, on four cores shared with the client
 Longer histories cost more, since a login or a collection reads all of the player's facts. That
 takes about 2 ms for each 10,000 facts, and other writes wait while a collection reads. At the limit
 of 100,000 facts, each login in progress holds about 8 MB, and one can take 2 s if 1,000 mailings
-with eight conditions each are open.
+with eight conditions each are open, or 5 s if those all use `latest` or `total`.
+
+Recalled mailings cost a login nothing, which was measured with 21,000 in one group. An open one
+with a `latest`, a `total` or an exclusion costs about 2 µs more if the player doesn't qualify,
+since they may have claimed from it before.
