@@ -28,14 +28,11 @@ None.
 - A fact that's reported late counts, since what matters is when it happened. It can win a player a
   gift, or cost them one that they haven't claimed from. Seeing a gift at login, or a refused
   `collect`, secures nothing.
-- A condition judges any one fact, the latest one or their total, and can exclude those who meet it.
-  The default is any one, so `{"stat":"level","at_most":9}` rewards every veteran who was once
-  reported at level 9 or below.
-- A condition whose `since` is after the mailing's date is `impossible`, even for a total or an
-  exclusion.
+- Without a `measure`, `{"stat":"level","at_most":9}` rewards every veteran who was once reported at
+  level 9 or below.
+- A total whose `since` is after the mailing's date is `impossible`, even if 0 is in its range.
 - Two facts with the same stat, time and value are one fact, so a total counts them once even if
   they were separate events.
-- A player's first claim from a group settles it for good, even if that mailing is recalled.
 - A mailing with no conditions goes to everyone with a fact dated on or before its date.
 - An unconfirmed claim outlives a recall, and can't be cancelled. It holds up that player's other
   gifts until it's confirmed, even if it no longer fits their inventory.

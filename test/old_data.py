@@ -35,7 +35,8 @@ with server():
     staff.do("post", id="new", group="old", conditions=[], **gift)
     assert game.call("login", player="ann")["mail"] == [NEW_MAIL, OLD_MAIL]
     game.do("confirm", player="ann", id=CLAIM["id"])
-    assert game.call("collect", player="ann", mailing="new", inventory=INVENTORY)["mailing"] == "new"
+    claim = game.call("collect", player="ann", mailing="new", inventory=INVENTORY)
+    assert (claim["mailing"], claim["items"]) == ("new", {"potion": 10}), claim
 
 with server():
     mail = Client(GAME_TOKEN).call("login", player="ann")["mail"]
