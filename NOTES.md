@@ -1,7 +1,13 @@
 # Notes
 
 ## Open questions
-None.
+- Should a withdrawal take back the rest of a gift that the player has already claimed from? The
+  ticket for `withdraw` says that a gift which the fact won them leaves their mailbox, but it
+  doesn't name rule 12, so the rest stays. A player who has begun a gift that they won by mistake
+  can finish it, unless staff recall it from everyone.
+- Should a withdrawal reopen a group? That ticket says that a gift which the fact cost them comes
+  back, but it doesn't name rule 11. So a player who has claimed from the wrong tier keeps that one,
+  and never gets the right one. Staff can make it up to them with a mailing outside the group.
 
 ## Rules that must always hold
 1. A player never claims more of an item than the mailing granted.
@@ -11,7 +17,8 @@ None.
 4. A new claim fits the player's free slots and stack sizes, and what doesn't fit stays in the
    mailbox.
 5. After a recall nobody can claim any more of the gift, and nobody loses what they had claimed.
-6. Only staff post and recall mailings, and only game servers report facts and collect gifts.
+6. Only staff post and recall mailings, and only game servers report or withdraw facts and
+   collect gifts.
 7. Whatever the server has acknowledged survives a crash.
 8. When a post is answered `ok`, that mailing is open just as it was sent, with its items in that
    order.
@@ -19,10 +26,13 @@ None.
 10. With the named players' facts left out, a batch that got `history_full` fits the histories as
     they then stood.
 11. A player never claims from two mailings of one group.
-12. Once a player has claimed part of a gift, no fact takes the rest away.
-13. Who qualifies depends only on the facts dated by the mailing's date, and never on the order in
-    which they arrived.
+12. Once a player has claimed part of a gift, no fact takes the rest away, and nor does withdrawing
+    one.
+13. Who qualifies depends only on the stored facts dated by the mailing's date, and never on the
+    order in which they arrived.
 14. A late fact never costs anyone a mailing whose conditions use only `any` and exclude nobody.
+15. A withdrawal removes the stored facts that it lists, and no others.
+16. A withdrawal is saved whole or not at all, and once acknowledged it survives a crash.
 
 ## Other rules
 - A fact that's reported late counts, since what matters is when it happened. It can win a player a
@@ -38,9 +48,9 @@ None.
   gifts until it's confirmed, even if it no longer fits their inventory.
 - A `collect` that's repeated after its claim was confirmed makes a new claim on the leftovers, for
   slots that may have been filled since.
-- A player at the limit on facts can never have another. They miss every gift that needs one, and
-  their latest values and totals stay as they are, so a new ban can't exclude them. A login or a
-  collection reads all of the player's facts, at the cost that README.md gives.
+- A player at the limit on facts can't have another until one is withdrawn. Until then they miss
+  every gift that needs one, and a new ban can't exclude them. A login or a collection reads all of
+  the player's facts, at the cost that README.md gives.
 - The server starts on whatever data it finds, even an older backup or a log that has lost its end.
   Claims that it has forgotten can then be granted again, and no longer settle their groups.
 - Times are kept to the microsecond, and finer digits are dropped.
@@ -50,8 +60,11 @@ None.
   clock catches up, even if it's partly claimed, though after a step of up to a minute `collect` may
   still give it.
 - Mailings don't expire. Staff recall old ones to stay under the limit on open mailings.
-- A fact can't be corrected or removed. One that's dated in the future counts only for mailings
-  whose date is at least as late.
+- A fact that's dated in the future counts only for mailings whose date is at least as late.
+- After a withdrawal, a player's mail is as if the fact had never been reported, except that their
+  claims stand (rules 1, 2, 11 and 12). Recording the fact again stores it like any new one.
+- A withdrawal passes over a fact that isn't stored, even one that's still on its way. Its count is
+  of the facts that it removed, so a repeat counts 0.
 - A batch of facts is saved whole or not at all, and a repeated fact is stored once.
 - A mailing leaves a player's mailbox once they've claimed all of it.
 - A request with an unknown field is refused, so that a misspelled condition can't be ignored.
