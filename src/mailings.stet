@@ -50,7 +50,8 @@ pub fn Mailing.is_same_as(self, other: Mailing) -> Bool {
   self == other and @items.entry_list() == other.items.entry_list()
 }
 
-// False if a player who qualifies always will, whatever else is reported.
+// False if a player who qualifies always will, whatever else is reported, so long as none
+// of their facts is withdrawn.
 pub fn Mailing.can_be_lost(self) -> Bool {
   claim result == not every condition in @conditions {
     condition.measure is :any_one and not condition.exclude

@@ -41,6 +41,8 @@ type Step =
   | post_again(Gift, Bool)  // The Bool is its `swords_first`.
   | recall(Gift)
   | record(Events)
+  | withdraw(Events)
+  | withdraw_recent(Few)  // Generated events seldom match stored ones.
   | collect(Player, Gift, Bag)
   | confirm(Player)
   | confirm_again(Player)
@@ -240,6 +242,17 @@ fn record(edit state: State, edit model: Model, events: [Event]) {
   model.events.extend(others)
 }
 
+// The model forgets that the events were ever reported.
+fn withdraw(edit state: State, edit model: Model, events: [Event]) {
+  var removed = List<Event>()
+  for event in model.events {
+    if events.has(event) { removed.push_unique(event) }
+  }
+
+  expect state.withdraw_all(events.map(event => event.report())) == removed.size
+  model.events.retain(event => not events.has(event))
+}
+
 fn take_step(edit state: State, edit model: Model, step: Step, new_id: Str) {
   match step {
     :post(gift, offer) => post(edit state, edit model, gift.name, offer)
@@ -253,6 +266,8 @@ fn take_step(edit state: State, edit model: Model, step: Step, new_id: Str) {
       expect state.recall(gift.name) fails Refusal.no_such_mailing
     }
     :record(events) => record(edit state, edit model, events)
+    :withdraw(events) => withdraw(edit state, edit model, events)
+    :withdraw_recent(count) => withdraw(edit state, edit model, copy model.events.last_items(count))
     :collect(player, gift, bag) => {
       now = Moment.from_seconds(model.now)
       expected = outcome(() => model.collect(player, gift.name, bag, new_id).real())
@@ -341,6 +356,12 @@ test "they agree when late facts come after a first claim" (measure: Measure, st
   compare(begun + steps, fillers: 0)
 }
 
+test "they agree when the fact that won a gift is withdrawn after a first claim" (steps: ShortRun) {
+  one_potion = Bag { free_slots: 1, potions: Pile { stack_size: 1, room: 0 }, swords: none }
+  begun: List<Step> = [:collect(:ann, :first, one_potion), :withdraw_recent(1)]
+  compare(begun + steps, fillers: 0)
+}
+
 test "they agree when two players have a choice of gifts" (group: Group, steps: List<Step>) {
   choice: List<Step> = [
     :record([Event { player: :anna, stat: :rank, value: 1, time: 0 }]),
@@ -363,5 +384,13 @@ test "they agree on who a batch would overfill" (batches: List<Events>, max_fact
   for events in batches {
     record(edit state, edit model, events)
     record(edit state, edit model, events + events.reversed())
+  }
+}
+
+test "they agree on the room that withdrawals make" (batches: List<Events>, max_facts: Few) {
+  var state = State.new(), model = Model { max_facts }
+  for events in batches {
+    record(edit state, edit model, events)
+    withdraw(edit state, edit model, events.first_items(1) + model.events.first_items(1))
   }
 }

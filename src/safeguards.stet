@@ -22,9 +22,17 @@ pub State is saved_state.Stored {
     kept_keys = tx.keeps_rule("a new mailing is stored under its own id", ids_match)
     proved require kept_keys
 
-    facts_are_fixed = after.facts.all_changes(before.facts, (_, _, later) => later is not none)
-    kept_facts = tx.keeps_rule("a fact is never forgotten", facts_are_fixed)
+    // This rule and the next keep a withdrawal from taking the rest of a gift that was begun.
+    removals_are_marked = after.facts.all_changes(before.facts, (key, _, later) => {
+      later is not none or after.corrected.has(key.0)
+    })
+
+    kept_facts = tx.keeps_rule("only a corrected player loses a fact", removals_are_marked)
     proved require kept_facts
+
+    marks_are_fixed = after.corrected.all_old_rows(before.corrected, _ => false)
+    kept_marks = tx.keeps_rule("a correction is never forgotten", marks_are_fixed)
+    proved require kept_marks
 
     // This rule and the next keep the sum of a player's claims within the grant.
     totals_are_granted = after.claimed.all_changes(before.claimed, ((_, id), earlier, later) => {
@@ -159,8 +167,9 @@ pub proof fn one_mailing_per_group(state: State, player: PlayerId, a: MailingId,
   claim if a != b and state.group_of(a) is some(group) { state.group_of(b) != group }
 }
 
-// **Late facts.** A gift that was offered, and that the player has claimed from, is still offered
-// in any later state in which it isn't recalled. The rules above say that no fact is forgotten.
+// **Late and withdrawn facts.** A gift that was offered, and that the player has claimed from, is
+// still offered in any later state in which it isn't recalled, whatever was reported or withdrawn.
+// The rules above say that a player who has lost a fact is marked as corrected, for good.
 pub proof fn claimed_gifts_stay(
   earlier: State,
   later: State,
@@ -173,13 +182,15 @@ pub proof fn claimed_gifts_stay(
   require later.has_every_choice(), later.claimed.row((player, id)) is not none
   require identical(later.mailings.row(id), earlier.mailings.row(id))
   require every fact: Fact {
-    if earlier.knows(player, fact) { later.knows(player, fact) }
+    if earlier.knows(player, fact) { later.knows(player, fact) or later.was_corrected(player) }
   }
 
   claim later.offers(player, id, now)
 
   // The claim keeps a gift that could be lost. For any other, the player still qualifies.
-  if later.mailings.row(id) is some(posted) and not posted.mailing.can_be_lost() {
+  if later.mailings.row(id) is some(posted)
+      and not posted.mailing.can_be_lost()
+      and not later.was_corrected(player) {
     eligibility.more_facts_never_cost_a_gift(
       earlier.stored_history(player),
       later.stored_history(player),

@@ -24,6 +24,10 @@ const page_size = 50
 type FactKey = (PlayerId, Stat, Moment, Int)
 data Reported {}
 
+// Marks a player who has had a fact withdrawn. Only they can have claimed from a mailing that no
+// late fact could cost them, and yet not qualify for it.
+data Corrected {}
+
 // A recalled mailing is kept, so that its id can't be used for another gift.
 pub type Status = open | recalled
 data Posted { status: Status, mailing: Mailing }
@@ -52,6 +56,7 @@ pub type State {
   unconfirmed: store.Table<PlayerId, Claim, store.OnDisk> = store.Table(),
   confirmed: store.Table<(PlayerId, ClaimId), Claim, store.OnDisk> = store.Table(),
   chosen: store.Table<(PlayerId, GroupId), Chosen, store.OnDisk> = store.Table(),
+  corrected: store.Table<PlayerId, Corrected, store.OnDisk> = store.Table(),
 }
 
 pub State is store.Tables
@@ -236,6 +241,17 @@ fn State.overfilled_by(self, new_keys: [FactKey], max_facts: Size) -> List<Playe
   players
 }
 
+// Returns how many facts it removed. Claims that were already made stand, as they do in a recall.
+pub fn State.withdraw_all(edit self, reports: [Report]) -> Int {
+  stored_keys = Set.of(reports.map(key_of)).keys().filter(key => @facts.has(key))
+  for key in stored_keys {
+    @facts.remove(key)
+    @corrected.put(key.0, Corrected {})
+  }
+
+  stored_keys.size
+}
+
 fn key_of(report: Report) -> FactKey { (report.player, report.stat, report.at, report.value) }
 
 // A fact counts once, however often it's repeated, and not at all if it's already stored.
@@ -306,6 +322,7 @@ pub fn State.mailbox(self, player: PlayerId, after: MailingId?, now: Moment) -> 
   claim if result.next is some(last) { result.mail.size == 50 and result.mail[49].id == last }
 
   history = @history_of(player)
+  is_corrected = @corrected.has(player)
   unconfirmed = @unconfirmed.get(player)
   var mail = List<Mail>()
   open_mailings = @mailings.all_with_key(it => it.status, Status.open.name).after(after)
@@ -348,7 +365,7 @@ pub fn State.mailbox(self, player: PlayerId, after: MailingId?, now: Moment) -> 
       }
     }
 
-    found = @mail_from(row.key(), row.value(), player, history, now) else continue
+    found = @mail_from(row.key(), row.value(), player, history, is_corrected, now) else continue
     if mail.size == page_size {
       return Mailbox { unconfirmed, mail, next: mail[page_size - 1].id }
     }
@@ -366,13 +383,15 @@ fn State.mail_from(
   posted: Posted,
   player: PlayerId,
   history: List<Fact>,
+  is_corrected: Bool,
   now: Moment,
 ) -> Mail? {
   proved require identical(@mailings.row(id), some(posted)) and @is_history_of(player, history)
+  proved require is_corrected == @was_corrected(player)
   claim (result is not none) == @is_waiting(player, id, now)
   claim if result is some(mail) { mail.id == id and @shows_leftovers(player, mail) }
 
-  if not @is_offered(player, id, posted, history, now) { return none }
+  if not @is_offered(player, id, posted, history, is_corrected, now) { return none }
   left = items.minus(posted.mailing.items, @claimed_by(player, id))
   prove every item: Text { left.has(item) == (@left_of(player, id, item) > 0) }
   if left.is_empty() { return none }
@@ -405,17 +424,20 @@ fn State.is_offered(
   id: MailingId,
   posted: Posted,
   history: [Fact],
+  is_corrected: Bool,
   now: Moment,
 ) -> Bool {
   proved require identical(@mailings.row(id), some(posted)) and @is_history_of(player, history)
+  proved require is_corrected == @was_corrected(player)
   claim result == @offers(player, id, now)
 
   proof @any_history_decides(player, history, posted.mailing)
   if posted.status is :recalled or now < posted.mailing.as_of { return false }
 
-  // Whoever claimed from a mailing that can't be lost is still eligible, so that needs no lookup.
+  // Whoever claimed from a mailing that can't be lost is still eligible, unless they've had a fact
+  // withdrawn. So most mailings need no lookup.
   is_theirs = eligibility.is_eligible(history, posted.mailing)
-    or (posted.mailing.can_be_lost() and @claimed.has((player, id)))
+    or ((is_corrected or posted.mailing.can_be_lost()) and @claimed.has((player, id)))
   if not is_theirs { return false }
 
   group = posted.mailing.group else return true
@@ -547,19 +569,23 @@ fn State.offered_to(self, player: PlayerId, id: MailingId, now: Moment) -> Maili
 
   posted = try @mailings.get(id)
   history = @history_of(player)
-  if @is_offered(player, id, posted, history, now) { posted.mailing } else { none }
+  is_corrected = @corrected.has(player)
+  if @is_offered(player, id, posted, history, is_corrected, now) { posted.mailing } else { none }
 }
 
 // The mailing is open, its date has come, and the player hasn't chosen another of its group. Their
-// stored facts qualify them for it, or it's one that could be lost and they've claimed from it.
+// stored facts qualify them for it, or they've claimed from it and could have lost it since.
 spec fn State.offers(self, player: PlayerId, id: MailingId, now: Moment) -> Bool {
   posted = @mailings.row(id) else return false
   posted.status is :open
     and posted.mailing.as_of <= now
     and not @chose_another(player, id)
-    and ((posted.mailing.can_be_lost() and @claimed.row((player, id)) is not none)
-      or eligibility.qualifies(@stored_history(player), posted.mailing))
+    and (eligibility.qualifies(@stored_history(player), posted.mailing)
+      or (@claimed.row((player, id)) is not none
+        and (posted.mailing.can_be_lost() or @was_corrected(player))))
 }
+
+spec fn State.was_corrected(self, player: PlayerId) -> Bool { @corrected.row(player) is not none }
 
 spec fn State.group_of(self, id: MailingId) -> GroupId? { (try @mailings.row(id)).mailing.group }
 

@@ -26,6 +26,33 @@ test "a full history takes repeats, but no new facts" {
   state.record_all([level("bo", 3, 0)], max_facts: 3)
 }
 
+test "a withdrawal removes each stored fact that it lists, and none that only resembles one" {
+  var state = State {}
+  wrong = level("ann", 800, 20)
+  others = [
+    level("anna", 800, 20),
+    level("ann", 8, 20),
+    level("ann", 800, 21),
+    Report { ..wrong, stat: "rank" },
+  ]
+  state.record_all([wrong])
+  expect state.withdraw_all(others) == 0
+
+  state.record_all(others)
+  expect state.withdraw_all([wrong, wrong]) == 1
+  expect state.withdraw_all([wrong]) == 0
+  expect state.withdraw_all(others) == 4
+}
+
+test "a withdrawal makes room in a full history" {
+  var state = State {}
+  for value in 0..3 { state.record_all([level("ann", value, 0)], max_facts: 3) }
+
+  expect state.withdraw_all([level("ann", 0, 0)]) == 1
+  state.record_all([level("ann", 3, 0)], max_facts: 3)
+  expect state.record_all([level("ann", 0, 0)], max_facts: 3) fails HistoryFull { players: ["ann"] }
+}
+
 fn for_everyone(id: MailingId) -> Mailing {
   items: Items = Map.of_pairs([("potion", 25), ("sword", 1)])
   Mailing { id, subject: "Sorry", items, as_of: Moment.epoch(), conditions: [] }
@@ -70,6 +97,7 @@ fn potions(count: items.Count) -> Items { Map.of_pairs([("potion", count)]) }
 // Returns whether the rules allow an edit. Before it, "gift" and "other" are open, "old" is
 // recalled, Ann has an unconfirmed claim on 10 of the gift's 25 potions, and Bo has a confirmed
 // one. "red" and "blue" are in the group "color", and Di has a confirmed claim on 10 from "red".
+// Ed has had a fact withdrawn.
 fn is_allowed(make_edit: fn(edit State) fails Refusal) -> Bool {
   var before = State {}
   for id in ["gift", "other", "old"] { before.post(for_everyone(id)) }
@@ -87,6 +115,9 @@ fn is_allowed(make_edit: fn(edit State) fails Refusal) -> Bool {
   before.record_all([level("di", 1, 0)])
   _ = before.collect("di", "red", Inventory { free_slots: 1, stacks }, Moment.epoch(), "first")
   before.confirm("di", "first")
+
+  before.record_all([level("ed", 1, 0)])
+  _ = before.withdraw_all([level("ed", 1, 0)])
 
   var after = copy before, tx = saved_state.fake_tx("", Moment.epoch())
   make_edit(edit after)
@@ -179,7 +210,7 @@ test "no change can reorder a mailing's items, even as it recalls it" {
   })
 }
 
-test "no change can alter a mailing, undo a recall or forget a fact" {
+test "no change can alter a mailing or undo a recall" {
   expect is_allowed(state => state.recall("gift"))
   expect not is_allowed(state => {
     _ = state.mailings.update("old", posted => { posted.mailing.items = potions(99) })
@@ -190,7 +221,12 @@ test "no change can alter a mailing, undo a recall or forget a fact" {
   })
 
   expect not is_allowed(state => state.mailings.remove("old"))
+}
+
+test "no change can remove a fact without marking its player, or remove that mark" {
+  expect is_allowed(state => { _ = state.withdraw_all([level("ann", 1, 0)]) })
   expect not is_allowed(state => state.facts.remove(("ann", "level", Moment.epoch(), 1)))
+  expect not is_allowed(state => state.corrected.remove("ed"))
 }
 
 test "no change can claim from a second mailing of a group" {
