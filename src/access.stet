@@ -45,6 +45,6 @@ pub fn Tokens.identify(self, socket: net.Conn, token: Str) -> auth_throttle.Outc
 pub fn Role.may_send(self, request: Request) -> Bool {
   match request {
     :post(_) | :recall(_) | :list(_) => self is :staff
-    :record(_) | :login(_) | :collect(_) | :confirm(_) => self is :game_server
+    :record(_) | :withdraw(_) | :login(_) | :collect(_) | :confirm(_) => self is :game_server
   }
 }

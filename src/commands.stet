@@ -4,7 +4,9 @@ import server/rules
 import server/saved_state
 import server/store
 import ./access { Caller }
-import ./protocol { Collection, Confirmation, error_reply, history_full_reply, Reply, Request }
+import ./protocol {
+  Collection, Confirmation, error_reply, history_full_reply, Reply, Request, Withdrawn,
+}
 import ./refusal { HistoryFull, Refusal }
 import ./state { Claim, database, State }
 
@@ -27,6 +29,10 @@ pub fn respond(caller: Caller, request: Request) -> Reply {
       and request is :record(sent)
       and reports == sent.facts
       and max_facts == 100_000
+  }
+
+  claim before State.withdraw_all(_, reports) {
+    caller.role is :game_server and request is :withdraw(sent) and reports == sent.facts
   }
 
   claim before State.mailbox(_, player, after, now) {
@@ -79,10 +85,14 @@ fn run(caller: Caller, request: Request) -> Reply {
     any saved_state.Database<State>.change<Claim>(_, _) returned saved { identical(saved, made) }
   }
 
+  claim if succeeds and result is :withdrawn(withdrawn) {
+    any saved_state.Database<State>.change<Int>(_, _) returned saved { saved == withdrawn.count }
+  }
+
   // A write from the right role always gets as far as the store.
   claim match request {
     :post(_) | :recall(_) => if caller.role is :staff { saved_state.Database.change called }
-    :record(_) | :collect(_) | :confirm(_) => if caller.role is :game_server {
+    :record(_) | :withdraw(_) | :collect(_) | :confirm(_) => if caller.role is :game_server {
       saved_state.Database.change called
     }
     :list(_) | :login(_) => saved_state.Database.change never called
@@ -109,6 +119,10 @@ fn run(caller: Caller, request: Request) -> Reply {
     :record(batch) => {
       database.change(rules.no_caller(), (state, _) => state.record_all(batch.facts))
       :ok
+    }
+    :withdraw(batch) => {
+      count = database.change(rules.no_caller(), (state, _) => state.withdraw_all(batch.facts))
+      :withdrawn(Withdrawn { count })
     }
     :login(login) => {
       // A change's time is in whole milliseconds. With a finer one, a login could list a gift that

@@ -1,7 +1,9 @@
 // These tests run the real main on a simulated network, disk and clock.
 import json
 import tasks
-import server/scenarios { close, day, move_clock, power_loss, set_disk_fault, start, write_bytes }
+import server/scenarios {
+  close, day, kill, move_clock, power_loss, set_disk_fault, start, write_bytes,
+}
 
 with scenarios
 
@@ -59,10 +61,18 @@ fn error_code(reply: Str) -> Text? {
 
 fn error_message(reply: Str) -> Text { json.parse(reply).at("message").text() }
 
+fn fact_at(at: Str, player: Str, stat: Str, value: Int) -> Text {
+  json.object().put("player", player).put("stat", stat).put("value", value).put("at", at).finish()
+}
+
+// Returns a request to record or withdraw facts, each of which is given as JSON.
+fn batch(op: Str, facts: [Text]) -> Text {
+  `{"op":"OP","facts":[FACTS]}`.replace("OP", op).replace("FACTS", facts.join(","))
+}
+
 // Returns a request that records one fact.
 fn record(player: Str, stat: Str, value: Int, at: Str) -> Text {
-  fact = json.object().put("player", player).put("stat", stat).put("value", value).put("at", at)
-  `{"op":"record","facts":[FACT]}`.replace("FACT", fact.finish())
+  batch("record", [fact_at(at, player, stat, value)])
 }
 
 fn login(player: Str) -> Text {
@@ -737,6 +747,151 @@ test "through a whole event, each player gets one tier and one choice" {
     move_bo_up_after_he_claims()
     let_ann_choose()
     post_again_and_wrongly()
+  })
+}
+
+// ## Withdrawing
+
+// Returns a fact at noon on a day of 2026, such as "05-20".
+fn fact_on(date: Str, player: Str, stat: Str, value: Int) -> Text {
+  fact_at("2026-{date}T12:00:00Z", player, stat, value)
+}
+
+fn withdraw(facts: [Text]) -> Text { send("game", batch("withdraw", facts)) }
+
+fn withdrawn(count: Int) -> Text { `{"reply":"withdrawn","count":N}`.replace("N", "{count}") }
+
+const anns_800 = fact_on("05-20", "ann", "level", 800)
+const bos_800 = fact_on("05-20", "bo", "level", 800)
+
+// Ann is at level 8, but she and Bo are reported at 800. That wins them "vet", and costs her "new".
+fn with_wrong_levels(scenario: fn()) {
+  with_server(() => {
+    move_clock(day * 3_650)
+    record_on("05-01", "ann", "level", 8)
+    expect send("game", batch("record", [anns_800, bos_800])) == ok
+    expect send("staff", post("vet", prize, `{"stat":"level","at_least":60}`)) == ok
+    expect send("staff", post("new", prize, `{"stat":"level","measure":"latest","at_most":9}`))
+      == ok
+    expect mail_ids("ann") == ["vet"]
+    scenario()
+  })
+}
+
+fn withdraw_anns_level() {
+  expect withdraw([anns_800]) == `{"reply":"withdrawn","count":1}`
+  expect mail_ids("ann") == ["new"]
+  expect error_code(collect_from("vet", "ann", 1)) == "no_such_mail"
+  expect mail_ids("bo") == ["vet"]
+  expect withdraw([anns_800]) == withdrawn(0)
+}
+
+fn withdraw_near_misses() {
+  near_misses: List<Text> = [
+    fact_on("05-20", "bo", "level", 801),
+    fact_at("2026-05-20T12:00:01Z", "bo", "level", 800),
+    fact_on("05-20", "bo", "rank", 800),
+    fact_on("05-20", "zed", "level", 800),
+  ]
+
+  expect withdraw(near_misses) == withdrawn(0)
+  expect mail_ids("bo") == ["vet"]
+  expect withdraw([]) == withdrawn(0)
+}
+
+fn withdraw_points_in_another_zone() {
+  record_on("05-10", "ann", "points", 50)
+  record_on("05-10", "ann", "points", 50_000)
+  record_on("05-11", "ann", "points", 60)
+  exact = `{"stat":"points","measure":"total","at_least":110,"at_most":110}`
+  expect send("staff", post("exact", prize, exact)) == ok
+  expect mail_ids("ann") == ["new"]
+
+  wrong = fact_at("2026-05-10T14:00:00+02:00", "ann", "points", 50_000)
+  expect withdraw([wrong, wrong, fact_on("05-12", "ann", "points", 7)]) == withdrawn(1)
+  kill()
+  start([])
+  reconnect()
+  expect mail_ids("ann") == ["exact", "new"]
+}
+
+fn withdraw_all_of_bos_facts() {
+  record_on("05-25", "bo", "banned", 1)
+  expect send("staff", post("clean", prize, `{"stat":"banned","at_least":1,"exclude":true}`)) == ok
+  expect mail_ids("bo") == ["vet"]
+  expect withdraw([fact_on("05-25", "bo", "banned", 1)]) == withdrawn(1)
+  expect mail_ids("bo") == ["clean", "vet"]
+  expect withdraw([bos_800]) == withdrawn(1)
+  expect login("bo") == empty_mailbox
+  expect send("game", batch("record", [bos_800])) == ok
+  expect mail_ids("bo") == ["clean", "vet"]
+}
+
+fn withdraw_wrongly() {
+  level = fact_on("05-01", "ann", "level", 8)
+  expect error_code(send("staff", batch("withdraw", [level]))) == "forbidden"
+  for request in [
+    batch("withdraw", [level, level.replace(`"value":8,`, "")]),
+    batch("withdraw", List.filled(1_001, level)),
+    `{"op":"withdraw","facts":null}`,
+  ] {
+    expect error_code(send("game", request)) == "bad_request"
+    reconnect()
+  }
+
+  expect mail_ids("ann") == ["clean", "exact", "new"]
+}
+
+// test/full_histories.py goes on from here to a history of 100,000 facts.
+test "after a withdrawal, mail is as if the fact had never been reported" {
+  with_wrong_levels(() => {
+    withdraw_anns_level()
+    withdraw_near_misses()
+    withdraw_points_in_another_zone()
+    withdraw_all_of_bos_facts()
+    withdraw_wrongly()
+  })
+}
+
+test "a withdrawal matches a time to the microsecond, as a repeat does" {
+  with_wrong_levels(() => {
+    expect withdraw([anns_800.replace("00Z", "00.000001Z")]) == withdrawn(0)
+    expect withdraw([anns_800.replace("00Z", "00.0000009Z")]) == withdrawn(1)
+  })
+}
+
+test "a withdrawal leaves a claim and the rest of its gift, even if the player has no fact left" {
+  is_confirmed_first = each(false, true)
+  with_wrong_levels(() => {
+    first = collect_from("vet", "bo", 1)
+    if is_confirmed_first { expect send("game", confirm("bo", first)) == ok }
+    expect withdraw([bos_800]) == withdrawn(1)
+
+    lose_power()
+    expect mail_ids("bo") == ["vet"] and login("bo").ends_with(`"items":{"potion":15}}]}`)
+    if not is_confirmed_first { expect collect_from("vet", "bo", 9) == first }
+    expect send("game", confirm("bo", first)) == ok
+    second = collect_from("vet", "bo", 9)
+    expect second.ends_with(`"items":{"potion":15}}`)
+    expect send("game", confirm("bo", second)) == ok
+
+    // Winning the gift again doesn't grant it again.
+    expect error_code(collect_from("vet", "bo", 9)) == "nothing_left"
+    expect send("game", batch("record", [bos_800])) == ok
+    expect error_code(collect_from("vet", "bo", 9)) == "nothing_left"
+  })
+}
+
+test "a withdrawal doesn't reopen a group that the player has claimed from" {
+  with_players(() => {
+    post_level_bands()
+    made = collect_from("top", "ann", 1)
+    expect send("game", confirm("ann", made)) == ok
+
+    levels = [fact_on("05-20", "ann", "level", 80), fact_on("05-15", "cy", "level", 30)]
+    expect withdraw(levels) == withdrawn(2)
+    expect mail_ids("ann") == ["top"] and mail_ids("cy") == ["low"]
+    expect error_code(collect_from("mid", "ann", 1)) == "no_such_mail"
   })
 }
 

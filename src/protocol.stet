@@ -23,6 +23,7 @@ pub type Request =
   | recall(Recall)
   | list(Page)
   | record(Batch)
+  | withdraw(Batch)
   | login(Login)
   | collect(Collection)
   | confirm(Confirmation)
@@ -38,13 +39,20 @@ pub data Login { player: PlayerId, after: MailingId? = none }
 pub data Collection { player: PlayerId, mailing: MailingId, inventory: Inventory }
 pub data Confirmation { player: PlayerId, id: ClaimId }
 
-pub type Reply = ok | mailings(Listing) | mailbox(Mailbox) | claimed(Claim) | error(Problem)
+pub type Reply =
+  | ok
+  | mailings(Listing)
+  | withdrawn(Withdrawn)
+  | mailbox(Mailbox)
+  | claimed(Claim)
+  | error(Problem)
 
 pub Reply is Json {
   tag = :member("reply")
   claimed as "claim"
 }
 
+pub data Withdrawn { count: Int }
 pub data Problem { code: Text, message: Text, players: List<PlayerId>? = none }
 
 pub fn error_reply(code: Str, message: Str) -> Reply { :error(Problem { code, message }) }

@@ -1,5 +1,6 @@
 #!/usr/bin/env python3
-"""Fills histories to the real limit, and checks which players a refused batch names."""
+"""Fills histories to the real limit, and checks which players a refused batch names, and
+that a withdrawal makes room."""
 import os
 import sys
 
@@ -10,8 +11,12 @@ DATE, MAY = "2026-06-01T00:00:00Z", "2026-05-20T00:00:00Z"
 LIMIT = 100_000
 
 
-def fact(player, value, stat="xp"):
-    return {"player": player, "stat": stat, "value": value, "at": MAY}
+def fact(player, value, stat="xp", at=MAY):
+    return {"player": player, "stat": stat, "value": value, "at": at}
+
+
+def noon(day):
+    return f"2026-{day}T12:00:00Z"
 
 
 def refused_players(game, facts):
@@ -56,3 +61,35 @@ with server():
 
     # No other error has `players`.
     assert list(staff.call("recall", id="other")) == ["reply", "code", "message"]
+
+# A withdrawal makes room for a ban. Ann has the facts and gifts that src/main.tests leaves her with.
+os.mkdir("withdrawing")
+os.chdir("withdrawing")
+with server():
+    staff, game = Client(STAFF_TOKEN), Client(GAME_TOKEN)
+    for mailing, condition in [
+        ("vet", {"stat": "level", "at_least": 60}),
+        ("new", {"stat": "level", "measure": "latest", "at_most": 9}),
+        ("exact", {"stat": "points", "measure": "total", "at_least": 110, "at_most": 110}),
+        ("clean", {"stat": "banned", "at_least": 1, "exclude": True}),
+    ]:
+        staff.do("post", id=mailing, subject="s", items={"potion": 25}, as_of=DATE,
+                 conditions=[condition])
+    points = fact("ann", 60, "points", noon("05-11"))
+    game.do("record", facts=[
+        fact("ann", 8, "level", noon("05-01")), fact("ann", 50, "points", noon("05-10")), points,
+    ])
+    assert mail_ids(game, "ann") == ["clean", "exact", "new"]
+
+    sessions = [fact("max", value, "session", noon("05-02")) for value in range(1, LIMIT + 1)]
+    for first in range(0, LIMIT, 1_000):
+        game.do("record", facts=sessions[first:first + 1_000])
+    assert mail_ids(game, "max") == ["clean"]
+    ban = fact("max", 1, "banned", noon("05-25"))
+    assert refused_players(game, [ban]) == ["max"]
+
+    assert game.call("withdraw", facts=[sessions[0], points]) == {"reply": "withdrawn", "count": 2}
+    assert mail_ids(game, "ann") == ["clean", "new"]
+    game.do("record", facts=[ban])
+    assert mail_ids(game, "max") == []
+    assert refused_players(game, [sessions[0]]) == ["max"]
