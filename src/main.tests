@@ -895,6 +895,22 @@ test "a withdrawal doesn't reopen a group that the player has claimed from" {
   })
 }
 
+test "a claim that races a withdrawal gets the whole gift or none of it" {
+  with_wrong_levels(() => {
+    sign_in("other-game", game_token)
+    (reply, removed) = simulate(only: [], () => {
+      tasks.all(() => collect_from("vet", "bo", 1, "other-game"), () => withdraw([bos_800]))
+    })
+
+    expect removed == withdrawn(1)
+    if is_claim(reply) {
+      expect login("bo").ends_with(`"items":{"potion":15}}]}`)
+    } else {
+      expect error_code(reply) == "no_such_mail" and login("bo") == empty_mailbox
+    }
+  })
+}
+
 // ## Access
 
 test "a connection that doesn't begin with a valid token is closed, and runs nothing" {
@@ -1082,6 +1098,45 @@ fn expect_whole_batch_or_none(recorded: Str) {
   mailboxes = (login("cy"), login("di"))
   expect mailboxes == (whole_gift, whole_gift)
     or (recorded != ok and mailboxes == (empty_mailbox, empty_mailbox))
+}
+
+test "whatever fails, a withdrawal is saved whole or not at all, and kept once it's acknowledged" {
+  with_gift(() => {
+    reply = simulate(() => withdraw(both_levels()))
+
+    // A later change waits out a withdrawal that's still on its way to the disk.
+    reconnect()
+    if reply != withdrawn(2) {
+      expect send("game", record("ed", "level", 1, gift_date)) == ok
+    }
+
+    mailboxes = (login("ann"), login("bo"))
+    is_saved = mailboxes == (empty_mailbox, empty_mailbox)
+    expect is_saved or (reply != withdrawn(2) and mailboxes == (whole_gift, whole_gift))
+    expect withdraw(both_levels()) == withdrawn(if is_saved { 0 } else { 2 })
+  })
+}
+
+// The facts that won Ann and Bo the gift.
+fn both_levels() -> List<Text> {
+  ["ann", "bo"].map(who => fact_at(gift_date, who, "level", 30))
+}
+
+// A count of 0 tells its sender that the facts are gone, so it too has to wait for the disk.
+test "whatever fails, of two game servers that withdraw the same facts, only one counts them" {
+  request = batch("withdraw", both_levels())
+  with_gift(() => {
+    for i in 0..2 { sign_in("game-{i}", game_token) }
+    replies = simulate(() => tasks.map_index(2, i => send("game-{i}", request)))
+
+    reconnect()
+    answers = replies.filter(reply => reply.starts_with(`{"reply":"withdrawn"`)).sorted()
+    if answers.size == 2 { expect answers == [withdrawn(0), withdrawn(2)] }
+    for answer in answers {
+      expect answer == withdrawn(0) or answer == withdrawn(2)
+      expect (login("ann"), login("bo")) == (empty_mailbox, empty_mailbox)
+    }
+  })
 }
 
 test "a claim that can't be saved is never shown, and can be made again later" {

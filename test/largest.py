@@ -83,6 +83,20 @@ with server():
         other = game.call("collect", player=player, mailing=open_ids[-2], inventory=inventory)
         assert other["code"] == "no_such_mail"
 
+    def withdraw(batch):
+        reply = game.call("withdraw", facts=batch)
+        assert reply == {"reply": "withdrawn", "count": len(batch)}, reply
+
+    crowd = [{"player": name(i), "stat": stat, "value": -2**63, "at": DATE} for i in range(1_000)]
+    game.do("record", facts=crowd)
+    with timed("withdrawing a fact from each of the most players"):
+        withdraw(crowd)
+    with timed("withdrawing the longest history"):
+        for first in range(0, FACTS, 1_000):
+            withdraw(facts(range(first, first + 1_000)))
+    with timed("a login after that"):
+        assert game.call("login", player=player)["mail"] == []
+
     empty_batch = b'{"op":"record","facts":[]}'
     assert game.send(empty_batch.ljust(1 << 20)) == OK
     assert game.send(empty_batch.ljust((1 << 20) + 1))["code"] == "too_long"
