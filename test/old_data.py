@@ -38,6 +38,12 @@ with server():
     claim = game.call("collect", player="ann", mailing="new", inventory=INVENTORY)
     assert (claim["mailing"], claim["items"]) == ("new", {"potion": 10}), claim
 
+    # Her old facts can be withdrawn, and she keeps the gifts that she has begun.
+    levels = [{"player": "ann", "stat": "level", "value": value, "at": f"2026-{day}T12:00:00Z"}
+              for value, day in [(5, "05-01"), (80, "05-20")]]
+    reply = game.call("withdraw", facts=levels)
+    assert reply == {"reply": "withdrawn", "count": 2}, reply
+
 with server():
     mail = Client(GAME_TOKEN).call("login", player="ann")["mail"]
     assert mail == [NEW_MAIL | {"items": {"potion": 15}}, OLD_MAIL], mail
