@@ -181,6 +181,7 @@ pub proof fn claimed_gifts_stay(
   require earlier.offers(player, id, then), then <= now
   require later.has_every_choice(), later.claimed.row((player, id)) is not none
   require identical(later.mailings.row(id), earlier.mailings.row(id))
+  require if earlier.was_corrected(player) { later.was_corrected(player) }
   require every fact: Fact {
     if earlier.knows(player, fact) { later.knows(player, fact) or later.was_corrected(player) }
   }

@@ -243,13 +243,68 @@ fn State.overfilled_by(self, new_keys: [FactKey], max_facts: Size) -> List<Playe
 
 // Returns how many facts it removed. Claims that were already made stand, as they do in a recall.
 pub fn State.withdraw_all(edit self, reports: [Report]) -> Int {
-  stored_keys = Set.of(reports.map(key_of)).keys().filter(key => @facts.has(key))
-  for key in stored_keys {
+  // Each listed fact is gone, for its own player, and every other is as it was.
+  claim every player: PlayerId, fact: Fact {
+    @knows(player, fact)
+      == ((old self).knows(player, fact)
+        and not any report in reports { tells(report, player, fact) })
+  }
+
+  // The count is of the facts that are gone, however often each was listed.
+  claim result == (old self).facts.count_in(:all) - @facts.count_in(:all)
+
+  // Whoever lost a fact is marked, which lets them keep the gifts that they've begun.
+  claim every key: FactKey {
+    if (old self).facts.row(key) is not none and @facts.row(key) is none { @was_corrected(key.0) }
+  }
+
+  // Nobody else is newly marked, since that would slow their logins.
+  claim every player: PlayerId {
+    @was_corrected(player)
+      == ((old self).was_corrected(player) or any report in reports {
+        report.player == player and (old self).facts.row(key_of(report)) is not none
+      })
+  }
+
+  claim identical(self, State { ..old self, facts: @facts, corrected: @corrected })
+
+  stored_keys = @stored_keys(reports)
+  for done, key in stored_keys {
+    invariant every other: FactKey {
+      (@facts.row(other) is not none)
+        == ((old self).facts.row(other) is not none and not stored_keys[..done].has(other))
+    }
+
+    invariant @facts.count_in(:all) == (old self).facts.count_in(:all) - done
+    invariant every player: PlayerId {
+      @was_corrected(player)
+        == ((old self).was_corrected(player)
+          or any gone in stored_keys[..done] { gone.0 == player })
+    }
+
     @facts.remove(key)
     @corrected.put(key.0, Corrected {})
   }
 
   stored_keys.size
+}
+
+fn State.stored_keys(self, reports: [Report]) -> List<FactKey> {
+  claim result.all_distinct(it => it)
+  claim every key: FactKey {
+    result.has(key)
+      == (@facts.row(key) is not none and any report in reports { key_of(report) == key })
+  }
+
+  listed = Set.of(reports.map(key_of)).keys()
+  prove listed.all_distinct(it => it)
+  prove every key: FactKey {
+    listed.has(key) == any report in reports { key_of(report) == key }
+  }
+
+  stored = listed.filter(key => @facts.has(key))
+  prove stored == listed.filter(key => @facts.row(key) is not none)
+  stored
 }
 
 fn key_of(report: Report) -> FactKey { (report.player, report.stat, report.at, report.value) }
