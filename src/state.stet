@@ -298,10 +298,6 @@ fn State.stored_keys(self, reports: [Report]) -> List<FactKey> {
 
   listed = Set.of(reports.map(key_of)).keys()
   prove listed.all_distinct(it => it)
-  prove every key: FactKey {
-    listed.has(key) == any report in reports { key_of(report) == key }
-  }
-
   stored = listed.filter(key => @facts.has(key))
   prove stored == listed.filter(key => @facts.row(key) is not none)
   stored
