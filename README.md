@@ -19,8 +19,8 @@ again.** The server starts on whatever data it finds. Gifts that were claimed si
 players' mailboxes, and their new claims have new ids, so a game server can't tell that they're
 repeats.
 
-Data from before measures, exclusions and groups opens as it is. Take a backup first if you may want
-to go back, since an older build refuses data that uses them.
+Data from before measures, exclusions, groups or withdrawals opens as it is. Take a backup first if
+you may want to go back, since an older build refuses data that uses them.
 
 In another bash shell, this posts a gift and collects the part that fits in two slots:
 
@@ -51,6 +51,7 @@ disk before its reply is sent, and any request is safe to send again. Fields wit
 | `recall` | staff | `id` | `ok` |
 | `list` | staff | `after?` | `mailings`, with `mailings` and `next?` |
 | `record` | game | `facts`, each with `player`, `stat`, `value` and `at` | `ok` |
+| `withdraw` | game | `facts`, as in `record` | `withdrawn`, with `count` |
 | `login` | game | `player`, `after?` | `mailbox`, with `unconfirmed?`, `mail` and `next?` |
 | `collect` | game | `player`, `mailing`, `inventory` | `claim`, with `id`, `mailing` and `items` |
 | `confirm` | game | `player`, `id` | `ok` |
@@ -90,6 +91,28 @@ Report `points` as each amount that's earned, and `banned` as 1 for a ban and 0 
 facts that are stored at that moment. So a late report can cost them a gift that they've seen, if it
 has a `latest`, a `total` or an exclusion. From the first claim on, confirmed or not, the rest of
 the gift stays until it's collected or recalled.
+
+**Correcting a fact.** `withdraw` removes each listed fact that its player has with the same stat,
+time and value, in whatever time zone it's written. It passes over the others. `count` is how many
+this request removed, with one that's listed twice counted once, so a low count can mean a mistyped
+fact. It's also 0 when you repeat a withdrawal that was saved, even if you never got its reply.
+
+To correct a fact, withdraw the wrong one and record the right one:
+
+    {"op":"withdraw","facts":[{"player":"ann","stat":"level","value":800,"at":"2026-05-20T12:00:00Z"}]}
+    {"op":"record","facts":[{"player":"ann","stat":"level","value":8,"at":"2026-05-20T12:00:00Z"}]}
+
+The first gets `{"reply":"withdrawn","count":1}`. They're saved separately, so a player who calls in
+between is judged with neither fact.
+
+**Resending an old batch brings the wrong fact back,** since a withdrawn fact is recorded like any
+new one. Take it out of every queue or log that might be sent again, and wait for any `record` that
+has it to be answered, before you withdraw it.
+
+The player's mail is then as if the fact had never been reported, even for mailings that are already
+posted. A gift that it won them leaves their mailbox, and one that it cost them comes back. **But a
+withdrawal undoes no claim.** An unconfirmed claim is still repeated, the rest of a gift that
+they've claimed from stays, and a group that they've claimed from stays settled.
 
 **Groups.** A player can claim from only one mailing of a `group`, which is a name that has nothing
 to do with mailing ids. Until they do, `login` shows each one that they qualify for, so a group can
@@ -133,7 +156,8 @@ nothing changed. After `unavailable` or no reply, a write may have been saved, s
 **Full histories.** A batch that would take anyone past the limit on facts is refused whole, with
 `history_full`. That error also has `players`, which lists just those players, once each, in order
 of id. Send the batch again without their facts. A fact that's already stored, or repeated within
-the batch, counts once.
+the batch, counts once. A withdrawn fact doesn't count, so withdrawing one makes room for another,
+such as a ban.
 
 **Limits.** Names are 1 to 64 printable ASCII characters with no spaces. A mailing has a subject of
 up to 256 bytes, a body of up to 4,096, up to 8 conditions, and 1 to 64 items with counts up to
@@ -145,7 +169,9 @@ Of every change that the server can save (src/safeguards.stet):
 - A player's total for a mailing grows by just what a new claim holds, and by nothing else. It never
   shrinks or grows past what the mailing granted, and no claim is empty.
 - A claim keeps its id and contents until it's confirmed. A confirmation appears only by ending that
-  claim. Facts and confirmations are never removed.
+  claim, and is never removed.
+- A player who loses a fact is marked as corrected, for good. That's what keeps the gifts that
+  they've begun.
 - A mailing never changes, even in the order of its items. A recall is never undone, and no claim is
   made after one.
 - A player's choice in a group never changes. Each of their claims in the group is on the mailing
@@ -157,8 +183,8 @@ Of every change that the server can save (src/safeguards.stet):
 All but the last are also checked as the server runs, before each change is saved. From those, it's
 proved of any store that began empty that:
 - A player never claims from two mailings of one group.
-- A gift that a player has claimed from stays offered until it's recalled, whatever is reported, so
-  long as the clock isn't set back.
+- A gift that a player has claimed from stays offered until it's recalled, whatever is reported or
+  withdrawn, so long as the clock isn't set back.
 
 Of each request (src/state.stet, src/inventory.stet and src/eligibility.stet):
 - **`post`** succeeds only if the mailing is then open just as it was given, with its items in that
@@ -168,6 +194,8 @@ Of each request (src/state.stet, src/inventory.stet and src/eligibility.stet):
 - **`record`** stores every fact in the batch, and no other. It's refused just when its new facts
   would take a player past 100,000. It then changes nothing, and names exactly those players, once
   each and in order.
+- **`withdraw`** removes every stored fact that it lists, and no other. Its count is how many fewer
+  facts are then stored. It marks just the players who lost one, and changes nothing else.
 - **`login`** shows the unconfirmed claim, and exactly the gifts that are offered to the player and
   have something left, each with its group and just what's left. Its pages are in order, and skip
   and repeat nothing.
@@ -190,11 +218,11 @@ Of each request (src/state.stet, src/inventory.stet and src/eligibility.stet):
 Of who may do what (src/access.stet, src/talk.stet, src/commands.stet and src/main.stet):
 - A request runs only on a connection that has signed in, and only in the role that its token was
   found under.
-- Only staff post, recall and list. Only game servers record, log in, collect and confirm. Each is
-  given the fields of the parsed request, and a login is given the server's time, in whole
+- Only staff post, recall and list. Only game servers record, withdraw, log in, collect and confirm.
+  Each is given the fields of the parsed request, and a login is given the server's time, in whole
   milliseconds.
-- A write from the right role always reaches the store, and gets `ok` or a claim only after the
-  store has said that it's saved.
+- A write from the right role always reaches the store, and gets `ok`, a count or a claim only after
+  the store has said that it's saved.
 
 **Where the proofs stop.** They begin at a parsed request and end before the reply is written as
 JSON. They take the libraries' word for what the store's tables do, that a change is on disk when it
@@ -210,6 +238,7 @@ passing that check. That ids differ between players rests on the library.
 - The JSON of requests and replies, the limits on their sizes, and that a recall makes room for
   another mailing.
 - That a refused batch fits once the named players' facts are left out.
+- That a withdrawal makes room in a full history, and that its times match in any time zone.
 - That a `null` is refused in every field but `after` (src/protocol.tests).
 - That each permitted request's function is really called, that its result or refusal is put in the
   reply, and what `list` returns.
@@ -218,9 +247,10 @@ passing that check. That ids differ between players rests on the library.
 - That each variable's tokens get that variable's role, and that a valid token is accepted.
 - That a game server's replies don't give away a mailing before its date, and that wrong tokens get
   the same reply whatever they resemble. How long a reply takes isn't tested.
-- That acknowledged writes survive crashes and disk faults, that a batch is saved whole or not at
-  all, and that game servers can race (src/main.tests).
-- That data from before measures, exclusions and groups keeps its meaning (test/old_data.py).
+- That acknowledged writes survive crashes and disk faults, that a batch or a withdrawal is saved
+  whole or not at all, and that game servers can race (src/main.tests).
+- That data from before measures, exclusions, groups and withdrawals keeps its meaning
+  (test/old_data.py).
 - Whole sequences of requests, against a plain model (src/model.tests).
 - The largest requests (test/largest.py), full histories (test/full_histories.py), and two million
   players (slow/millions.py).
@@ -236,4 +266,5 @@ with eight conditions each are open, or 5 s if those all use `latest` or `total`
 
 Recalled mailings cost a login nothing, which was measured with 21,000 in one group. An open one
 with a `latest`, a `total` or an exclusion costs about 2 µs more if the player doesn't qualify,
-since they may have claimed from it before.
+since they may have claimed from it before. For a player who has ever had a fact withdrawn, that
+goes for every open mailing. Withdrawing 1,000 facts takes about 20 ms.
