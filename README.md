@@ -42,7 +42,8 @@ The last two replies are like these:
 
 ## The protocol
 Each request and each reply is one line of JSON. The first request has to be `hello`. A write is on
-disk before its reply is sent, and any request is safe to send again. Fields with a `?` are optional.
+disk before its reply is sent, and any request is safe to send again, though a `record` and a
+`withdraw` of the same fact undo each other. Fields with a `?` are optional.
 
 | `op` | From | Fields | `reply` |
 |-|-|-|-|

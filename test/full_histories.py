@@ -62,7 +62,7 @@ with server():
     # No other error has `players`.
     assert list(staff.call("recall", id="other")) == ["reply", "code", "message"]
 
-# A withdrawal makes room for a ban. Ann has the facts and gifts that src/main.tests leaves her with.
+# A withdrawal makes room for a ban. Ann starts as the withdrawals in src/main.tests leave her.
 os.mkdir("withdrawing")
 os.chdir("withdrawing")
 with server():
