@@ -166,37 +166,35 @@ up to 256 bytes, a body of up to 4,096, up to 8 conditions, and 1 to 64 items wi
 in a request, and 1 MiB in a line.
 
 ## What's proved
+A gift is *offered* to a player if it isn't recalled, its date has come, they haven't claimed from
+another mailing of its group, and either their stored facts qualify them or they've claimed from it
+before.
+
 Of every change that the server can save (src/safeguards.stet):
-- A player's total for a mailing grows by just what a new claim holds, and by nothing else. It never
-  shrinks or grows past what the mailing granted, and no claim is empty.
-- A claim keeps its id and contents until it's confirmed. A confirmation appears only by ending that
-  claim, and is never removed.
-- A player who loses a fact is marked as corrected, for good. That's what keeps the gifts that
-  they've begun.
+- A player's claims on a mailing never add up to more than it granted. What's left for them goes
+  down only by what a new claim holds, and never goes back up. No claim is empty.
+- A claim keeps its id and contents until it's confirmed. Only a claim that was made can be
+  confirmed, and it stays confirmed.
 - A mailing never changes, even in the order of its items. A recall is never undone, and no claim is
   made after one.
-- A player's choice in a group never changes. Each of their claims in the group is on the mailing
-  that they chose, and there's no choice without a claim.
-- A new claim is on a mailing that's *offered* to the player. That means that it's open, its date
-  has come, they haven't chosen another of its group, and either their stored facts qualify them or
-  they've claimed from it before.
-
-All but the last are also checked as the server runs, before each change is saved. From those, it's
-proved of any store that began empty that:
-- A player never claims from two mailings of one group.
+- A player never claims from two mailings of one group, and only a claim settles a group.
 - A gift that a player has claimed from stays offered until it's recalled, whatever is reported or
   withdrawn, so long as the clock isn't set back.
+- A new claim is on a gift that's offered to the player.
+
+The rules behind all but the last are also checked as the server runs, before each change is saved.
 
 Of each request (src/state.stet, src/inventory.stet and src/eligibility.stet):
 - **`post`** succeeds only if the mailing is then open just as it was given, with its items in that
   order. A repost gets the answer that's listed above. A new mailing is refused just when a
   condition has an empty range, or 1,000 are open. A repost or a refused post changes nothing.
-- **`recall`** marks any mailing that exists. Neither it nor `post` touches anything else.
+- **`recall`** succeeds for any mailing that exists, and leaves it recalled. Neither it nor `post`
+  touches anything else.
 - **`record`** stores every fact in the batch, and no other. It's refused just when its new facts
   would take a player past 100,000. It then changes nothing, and names exactly those players, once
   each and in order.
 - **`withdraw`** removes every stored fact that it lists, and no other. Its count is how many fewer
-  facts are then stored. It marks just the players who lost one, and changes nothing else.
+  facts are then stored. It changes no mailing, claim or settled group.
 - **`login`** shows the unconfirmed claim, and exactly the gifts that are offered to the player and
   have something left, each with its group and just what's left. Its pages are in order, and skip
   and repeat nothing.
@@ -217,18 +215,21 @@ Of each request (src/state.stet, src/inventory.stet and src/eligibility.stet):
   exclude nobody.
 
 Of who may do what (src/access.stet, src/talk.stet, src/commands.stet and src/main.stet):
-- A request runs only on a connection that has signed in, and only in the role that its token was
-  found under.
+- A request runs only on a connection that has signed in, and only in its token's role.
 - Only staff post, recall and list. Only game servers record, withdraw, log in, collect and confirm.
-  Each is given the fields of the parsed request, and a login is given the server's time, in whole
-  milliseconds.
+- A request runs with its own fields, and a login with the server's time, in whole milliseconds.
 - A write from the right role always reaches the store, and gets `ok`, a count or a claim only after
   the store has said that it's saved.
 
-**Where the proofs stop.** They begin at a parsed request and end before the reply is written as
-JSON. They take the libraries' word for what the store's tables do, that a change is on disk when it
-returns and is dropped if it fails, and which tokens match. What a request returns is proved only of
-one that doesn't panic.
+**Where the proofs stop.**
+- They begin at a parsed request, and end before the reply is written as JSON.
+- What's proved of each request is proved of the function that carries it out, if it doesn't panic.
+  It's only tested that the server really calls that function, on the latest saved data, and sends
+  back its result or refusal.
+- They assume that the data began empty and that none was lost. After an older backup is restored,
+  or the end of the log is lost, a gift can be granted twice and a recall can be undone.
+- They take the libraries' word for what the store's tables do, that a change is on disk when it
+  returns and is dropped if it fails, and which tokens match.
 
 ## What's checked at run time
 The store's library makes each claim's id. That it differs from all of that player's confirmed ones
@@ -241,8 +242,7 @@ passing that check. That ids differ between players rests on the library.
 - That a refused batch fits once the named players' facts are left out.
 - That a withdrawal makes room in a full history, and that its times match in any time zone.
 - That a `null` is refused in every field but `after` (src/protocol.tests).
-- That each permitted request's function is really called, that its result or refusal is put in the
-  reply, and what `list` returns.
+- What `list` returns.
 - That `collect` isn't given an earlier time than `login`, so that a gift can be collected as soon
   as it's listed.
 - That each variable's tokens get that variable's role, and that a valid token is accepted.
