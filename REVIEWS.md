@@ -37,3 +37,43 @@ README.md or NOTES.md names each of these gaps. Each was seen, and could hurt a 
    potions for the one slot that had just been filled, though README.md says that any request is
    safe to send again. That claim can't be cancelled, even by a recall, and holds up other gifts.
 7. **A resent `record` brings a withdrawn fact back,** and its reply is a plain `ok`.
+
+## 2027-01-07, a second review, at 6fb8c19
+**No bug found.** This looked where the review above didn't, also against the built server:
+- The server's clock set back by 30 s to 57 years, and forward by a year, while it ran and across
+  restarts. It did as NOTES.md says, and no claim's id was repeated.
+- Going back to the builds at 6d8fb76 and 1be3d50, and forward again, after clean stops and kills.
+  Each refused just the data that used something newer, and nothing was lost.
+- Four full histories through 12.8 million withdrawn and recorded facts, with 43 restarts. Every
+  count and total was exact, and the limit held at 100,000.
+- Ten million facts for 1,000 players, with 900 logins or collections at once (3 s at most).
+- 9,800 claims beside bulk records, through signals and failing syncs, writes and reads. Every
+  player's claims and leftovers added up, and no acknowledged batch was lost.
+- The tables' files damaged before a start (it exits with 4) and while in use (`unavailable` or a
+  closed connection, and no wrong answer). Twelve copies of a busy server's folder all opened, with
+  what had been acknowledged.
+- Memory filled with recalled mailings, 600 strangers on 256 file descriptors, a client that never
+  reads, half-closed and silent connections, and reposting what `list` returns.
+
+A disk that's really full wasn't tried, only calls that failed as if it were.
+
+### For the owner to decide
+These add to the seven above. Each was seen. None breaks a stated rule, but each could hurt a user:
+
+8. **A mistyped `DATA` starts an empty server,** with only a warning in the log. So would starting
+   in another folder without it. Once facts and mailings are sent again, that's gap 1 for everyone.
+   With `DATA_THERE=1` it refuses to start, but README.md doesn't mention that.
+9. **A late fact can give one prize to two players.** Ann was ranked first, and claimed part of a
+   prize for first place. A report from the event's last second then put Bo first, and both had the
+   prize in their mail. Nothing makes a mailing wait for late reports, so post it once they're in.
+10. **A misspelled stat turns an exclusion off.** A post that excluded `baned` was accepted, and a
+    banned player was offered the gift. Staff have no request that shows who would get a mailing.
+11. **Replacing a mailing in a group shorts those who began it.** Ann claimed 10 of 25 potions, and
+    staff recalled the mailing and posted a mended one in the same group. She was offered neither.
+12. **A wrong clock settles a group for good.** With the clock a year fast, Bo claimed 10 potions
+    from a mailing that was 30 days off. Once it was put right, the rest was hidden until that date,
+    and the group's other gift was gone.
+13. **A recall waits behind collections.** Behind 500 at once on a full history, it took 27 s.
+14. **A full history can need more than README.md's 8 MB.** With 64-character names and
+    `STET_MEMORY=64M`, that player's `login` and `collect` closed the connection with no reply. The
+    log said that each held 14 MB and had asked for 14 more. With 128M they worked.
