@@ -12,12 +12,17 @@ OK = {"reply": "ok"}
 PORT = int(os.environ["PORT"])
 
 
-@contextlib.contextmanager
-def server():
-    """Runs the server on the data in the current folder, and kills it afterward."""
+def start(**settings):
+    """Starts the server with these extra environment variables."""
     tokens = {"STAFF_TOKENS": f"sam:{STAFF_TOKEN}", "GAME_TOKENS": f"eu1:{GAME_TOKEN}"}
     command = [os.environ["PROGRAM"], "--listen", f"127.0.0.1:{PORT}"]
-    process = subprocess.Popen(command, env=os.environ | tokens, stdout=subprocess.PIPE)
+    return subprocess.Popen(command, env=os.environ | tokens | settings, stdout=subprocess.PIPE)
+
+
+@contextlib.contextmanager
+def server(**settings):
+    """Runs the server on the data in the current folder, and kills it afterward."""
+    process = start(**settings)
     try:
         assert process.stdout.readline().startswith(b"listening"), "the server didn't start"
         yield process
