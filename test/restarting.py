@@ -1,5 +1,6 @@
 #!/usr/bin/env python3
-"""Starts the server as README.md says, and then again with the wrong folder and the right one."""
+"""Starts the server as README.md says. Each start that it gives after the first has to find the
+saved claims, or else refuse to run and create nothing."""
 import glob
 import os
 import sys
@@ -9,7 +10,8 @@ import readme
 from harness import GAME_TOKEN, STAFF_TOKEN, Client, server, start
 
 INVENTORY = {"free_slots": 1, "stacks": {"potion": {"stack_size": 10}}}
-first_start, later_start = readme.starts()[0], readme.starts()[-1]
+first_start, *later_starts = readme.starts()
+assert later_starts, "README.md doesn't say how to start the server again"
 
 
 def expect_refusal(settings):
@@ -35,9 +37,12 @@ with server(**first_start | {"DATA": "saved"}) as process:
     assert process.wait() == 0
 
 os.mkdir("empty")
-for folder in ["svaed", "empty"]:
-    expect_refusal(later_start | {"DATA": folder})
+os.symlink("unmounted", "link")
+for later_start in later_starts:
+    for folder in ["svaed", "empty", "no/such/folder", "link", ".", "saved/store", "saved ", ""]:
+        expect_refusal(later_start | {"DATA": folder})
+    expect_refusal({name: value for name, value in later_start.items() if name != "DATA"})
 
-with server(**later_start | {"DATA": "saved"}):
-    mailbox = Client(GAME_TOKEN).call("login", player="bo")
-    assert {"reply": "claim"} | mailbox["unconfirmed"] == claim, mailbox
+    with server(**later_start | {"DATA": "saved"}):
+        mailbox = Client(GAME_TOKEN).call("login", player="bo")
+        assert {"reply": "claim"} | mailbox["unconfirmed"] == claim, mailbox
