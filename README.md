@@ -8,11 +8,21 @@ staff recall them. NOTES.md has the rules.
 ## Running it
     stet build
     export STAFF_TOKENS=sam:staff-0123456789abcdef GAME_TOKENS=eu1:game-0123456789abcdef
-    tmp/main --listen 127.0.0.1:9000
 
 Each variable is a list of `name:token` pairs, separated by commas. Make real tokens from 16 random
 bytes. There's no TLS, so keep the server on a private network. The data goes in the folder that
-`DATA` names, or in `data`.
+`DATA` names, or in `data`. The very first start creates it:
+
+    tmp/main --listen 127.0.0.1:9000
+
+**Use `DATA_THERE=1` for every later start,** including any by a script or a service:
+
+    DATA_THERE=1 tmp/main --listen 127.0.0.1:9000
+
+If the folder is missing or has no data, the server then exits with 2 and creates nothing. Without
+it, a mistyped `DATA`, a disk that isn't mounted or a start from the wrong folder gives you an empty
+server. That has forgotten every claim, so once facts and mailings are sent again, players get their
+gifts a second time.
 
 **After an older backup is restored, or the end of the log is lost, forgotten claims can be granted
 again.** The server starts on whatever data it finds. Gifts that were claimed since are back in the
@@ -252,6 +262,7 @@ passing that check. That ids differ between players rests on the library.
   whole or not at all, and that game servers can race (src/main.tests).
 - That data from before measures, exclusions, groups and withdrawals keeps its meaning
   (test/old_data.py).
+- That the later start above refuses to run without its data (test/restarting.py).
 - Whole sequences of requests, against a plain model (src/model.tests).
 - The largest requests (test/largest.py), full histories (test/full_histories.py), and two million
   players (slow/millions.py).
