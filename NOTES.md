@@ -1,13 +1,7 @@
 # Notes
 
 ## Open questions
-- Should a withdrawal take back the rest of a gift that the player has already claimed from? The
-  ticket for `withdraw` says that a gift which the fact won them leaves their mailbox, but it
-  doesn't name rule 12, so the rest stays. A player who has begun a gift that they won by mistake
-  can finish it, unless staff recall it from everyone.
-- Should a withdrawal reopen a group? That ticket says that a gift which the fact cost them comes
-  back, but it doesn't name rule 11. So a player who has claimed from the wrong tier keeps that one,
-  and never gets the right one. Staff can make it up to them with a mailing outside the group.
+None.
 
 ## Rules that must always hold
 1. A player never claims more of an item than the mailing granted.
@@ -25,9 +19,9 @@
 9. A refused post or batch changes nothing.
 10. With the named players' facts left out, a batch that got `history_full` fits the histories as
     they then stood.
-11. A player never claims from two mailings of one group.
-12. Once a player has claimed part of a gift, no fact takes the rest away, and nor does withdrawing
-    one.
+11. A player never claims from two mailings of one group, and a withdrawal never reopens a group.
+12. Once a player has claimed part of a gift, no fact takes the rest away, and a withdrawal never
+    takes it back.
 13. Who qualifies depends only on the stored facts dated by the mailing's date, and never on the
     order in which they arrived.
 14. A late fact never costs anyone a mailing whose conditions use only `any` and exclude nobody.
@@ -63,6 +57,9 @@
 - A fact that's dated in the future counts only for mailings whose date is at least as late.
 - After a withdrawal, a player's mail is as if the fact had never been reported, except that their
   claims stand (rules 1, 2, 11 and 12). Recording the fact again stores it like any new one.
+- A player who has begun a gift that they won by mistake can finish it, unless staff recall it from
+  everyone. One who has claimed from the wrong tier never gets the right one, though staff can make
+  it up to them with a mailing outside the group.
 - A withdrawal passes over a fact that isn't stored, even one that's still on its way. Its count is
   of the facts that it removed, so a repeat counts 0.
 - A batch of facts is saved whole or not at all, and a repeated fact is stored once.
