@@ -1,5 +1,5 @@
 // The rules that every change to the stored data has to follow. Each is proved of the commands, and
-// all but the last two are also checked before a change is saved.
+// all but those at the end are also checked before a change is saved.
 part of state
 
 pub State is saved_state.Stored {
@@ -33,6 +33,10 @@ pub State is saved_state.Stored {
     marks_are_fixed = after.corrected.all_old_rows(before.corrected, _ => false)
     kept_marks = tx.keeps_rule("a correction is never forgotten", marks_are_fixed)
     proved require kept_marks
+
+    stats_are_fixed = after.stats.all_old_rows(before.stats, _ => false)
+    kept_stats = tx.keeps_rule("a recorded stat is never forgotten", stats_are_fixed)
+    proved require kept_stats
 
     // This rule and the next keep the sum of a player's claims within the grant.
     totals_are_granted = after.claimed.all_changes(before.claimed, ((_, id), earlier, later) => {
@@ -132,7 +136,7 @@ pub State is saved_state.Stored {
     kept_offers = tx.keeps_rule("only a claim from a group settles it", choices_have_claims)
     proved require kept_offers
 
-    // These aren't checked as the server runs, since they'd read a history again, or every claim.
+    // These aren't checked as the server runs, since they'd read a history again, or whole tables.
     if not tx.skips_proof {
       proved require every player: PlayerId {
         if before.unconfirmed.row(player) is none and after.unconfirmed.row(player) is some(made) {
@@ -141,6 +145,13 @@ pub State is saved_state.Stored {
       }
 
       proved require if before.has_every_choice() { after.has_every_choice() }
+
+      // A stat counts as recorded only once a fact about it is stored.
+      proved require every stat: Stat {
+        if after.was_recorded(stat) and not before.was_recorded(stat) {
+          any key: FactKey { key.1 == stat and after.facts.row(key) is not none }
+        }
+      }
     }
   }
 }

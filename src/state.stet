@@ -24,6 +24,9 @@ const page_size = 50
 type FactKey = (PlayerId, Stat, Moment, Int)
 data Reported {}
 
+// Marks a stat that a stored fact has been about, even if that fact was withdrawn later.
+data Recorded {}
+
 // Marks a player who has had a fact withdrawn. Only they can have claimed from a mailing that no
 // late fact could cost them, and yet not qualify for it.
 data Corrected {}
@@ -57,6 +60,7 @@ pub type State {
   confirmed: store.Table<(PlayerId, ClaimId), Claim, store.OnDisk> = store.Table(),
   chosen: store.Table<(PlayerId, GroupId), Chosen, store.OnDisk> = store.Table(),
   corrected: store.Table<PlayerId, Corrected, store.OnDisk> = store.Table(),
+  stats: store.Table<Stat, Recorded, store.OnDisk> = store.Table(),
 }
 
 pub State is store.Tables
@@ -165,9 +169,12 @@ pub fn State.record_all(edit self, reports: [Report], max_facts: Size = max_fact
     }
   }
 
+  // The stats of its new facts count as recorded from now on.
+  spec new_facts = (old self).unstored(reports)
+  claim if succeeds { @adds_stats_of(new_facts, old self) }
+
   // A batch is refused just when it would take someone past the limit. The refusal names all of
   // those players and no others, once each and in order.
-  spec new_facts = (old self).unstored(reports)
   claim fails == any player: PlayerId { (old self).is_overfilled(player, new_facts, max_facts) }
   claim if fails HistoryFull { players } {
     (every i in 1..players.size { players[i - 1] < players[i] }) and every player: PlayerId {
@@ -176,7 +183,7 @@ pub fn State.record_all(edit self, reports: [Report], max_facts: Size = max_fact
   }
 
   claim if fails { identical(self, old self) }
-  claim identical(self, State { ..old self, facts: @facts })
+  claim identical(self, State { ..old self, facts: @facts, stats: @stats })
 
   new_keys = @new_keys(reports)
   players = @overfilled_by(new_keys, max_facts)
@@ -191,7 +198,31 @@ pub fn State.record_all(edit self, reports: [Report], max_facts: Size = max_fact
 
     @facts.insert(key, Reported {})
   }
+
+  @add_stats_of(new_keys)
 }
+
+fn State.add_stats_of(edit self, keys: [FactKey]) {
+  claim @adds_stats_of(keys, old self)
+  claim identical(self, State { ..old self, stats: @stats })
+
+  stats = Set.of(keys.map(key => key.1)).keys()
+  for done, stat in stats {
+    invariant every other: Stat {
+      @was_recorded(other) == ((old self).was_recorded(other) or stats[..done].has(other))
+    }
+
+    if not @stats.has(stat) { @stats.insert(stat, Recorded {}) }
+  }
+}
+
+spec fn State.adds_stats_of(self, keys: [FactKey], before: State) -> Bool {
+  every stat: Stat {
+    @was_recorded(stat) == (before.was_recorded(stat) or any key in keys { key.1 == stat })
+  }
+}
+
+spec fn State.was_recorded(self, stat: Stat) -> Bool { @stats.row(stat) is not none }
 
 fn State.new_keys(self, reports: [Report]) -> List<FactKey> {
   claim result == @unstored(reports)

@@ -53,6 +53,18 @@ test "a withdrawal makes room in a full history" {
   expect state.record_all([level("ann", 0, 0)], max_facts: 3) fails HistoryFull { players: ["ann"] }
 }
 
+test "a stat is recorded with its first stored fact, and stays so if that's withdrawn" {
+  var state = State {}
+  ban = Report { ..level("ann", 1, 0), stat: "banned" }
+  expect state.record_all([level("ann", 1, 0), ban], max_facts: 1) fails HistoryFull { .. }
+  expect state.withdraw_all([ban]) == 0
+  expect state.stats.all().keys().is_empty()
+
+  state.record_all([level("ann", 1, 0), ban, level("bo", 1, 0)])
+  expect state.withdraw_all([ban]) == 1
+  expect state.stats.all().keys() == ["banned", "level"]
+}
+
 fn for_everyone(id: MailingId) -> Mailing {
   items: Items = Map.of_pairs([("potion", 25), ("sword", 1)])
   Mailing { id, subject: "Sorry", items, as_of: Moment.epoch(), conditions: [] }
@@ -227,6 +239,10 @@ test "no change can remove a fact without marking its player, or remove that mar
   expect is_allowed(state => { _ = state.withdraw_all([level("ann", 1, 0)]) })
   expect not is_allowed(state => state.facts.remove(("ann", "level", Moment.epoch(), 1)))
   expect not is_allowed(state => state.corrected.remove("ed"))
+}
+
+test "no change can forget that a stat was recorded" {
+  expect not is_allowed(state => state.stats.remove("level"))
 }
 
 test "no change can claim from a second mailing of a group" {
