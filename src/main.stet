@@ -13,16 +13,20 @@ import ./commands
 import ./state { database }
 import ./talk
 
-// There's no way to the data that skips a connection's token or its role.
+// No request has a way to the data that skips a connection's token or its role.
 claim never uses commands.respond except [talk.handle_connection]
-claim never uses saved_state.Database.change except [commands.respond]
-claim never uses saved_state.Database.state except [commands.respond]
+claim never uses saved_state.Database.change except [commands.respond, commands.survey_stats]
+claim never uses saved_state.Database.state except [commands.respond, commands.survey_stats]
 
 data Options is cli.Cli {
   listen: net.Address,  // where staff and game servers connect
 }
 
 fn serve(address: net.Address, tokens: Tokens) {
+  // No request is judged before the stats of an older build's facts are known.
+  claim before talk.handle_connection(_, _) { commands.survey_stats returned _ }
+
+  commands.survey_stats()
   has_listened = listener.serve(
     address.host,
     address.port,

@@ -146,7 +146,13 @@ pub State is saved_state.Stored {
 
       proved require if before.has_every_choice() { after.has_every_choice() }
 
-      // A stat counts as recorded only once a fact about it is stored.
+      // A stat counts as recorded once a fact about it is stored, and no sooner.
+      proved require every key: FactKey {
+        if before.facts.row(key) is none and after.facts.row(key) is not none {
+          after.was_recorded(key.1)
+        }
+      }
+
       proved require every stat: Stat {
         if after.was_recorded(stat) and not before.was_recorded(stat) {
           any key: FactKey { key.1 == stat and after.facts.row(key) is not none }

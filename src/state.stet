@@ -20,12 +20,19 @@ const max_open_mailings = 1_000
 
 const page_size = 50
 
+// The most facts that one change reads while it surveys them.
+const survey_size = 10_000
+
 // The whole of a fact is its key, so that reporting it twice stores it once.
 type FactKey = (PlayerId, Stat, Moment, Int)
 data Reported {}
 
 // Marks a stat that a stored fact has been about, even if that fact was withdrawn later.
 data Recorded {}
+
+// Older builds kept no table of stats, so the facts are read once to fill it. `after` holds the
+// last key that has been read.
+type Survey = after(FactKey?) | done
 
 // Marks a player who has had a fact withdrawn. Only they can have claimed from a mailing that no
 // late fact could cost them, and yet not qualify for it.
@@ -61,6 +68,7 @@ pub type State {
   chosen: store.Table<(PlayerId, GroupId), Chosen, store.OnDisk> = store.Table(),
   corrected: store.Table<PlayerId, Corrected, store.OnDisk> = store.Table(),
   stats: store.Table<Stat, Recorded, store.OnDisk> = store.Table(),
+  survey: Survey = :after(none),
 }
 
 pub State is store.Tables
@@ -200,6 +208,18 @@ pub fn State.record_all(edit self, reports: [Report], max_facts: Size = max_fact
   }
 
   @add_stats_of(new_keys)
+}
+
+pub fn State.is_surveyed(self) -> Bool { @survey is :done }
+
+// Adds the stats of the next few facts, which an older build may have stored.
+pub fn State.survey_more(edit self) {
+  claim identical(self, State { ..old self, stats: @stats, survey: @survey })
+
+  :after(last_read) = @survey else return
+  keys = @facts.all().after(last_read).limit(survey_size).keys()
+  @add_stats_of(keys)
+  @survey = if keys.last() is some(last) { :after(last) } else { :done }
 }
 
 fn State.add_stats_of(edit self, keys: [FactKey]) {

@@ -65,6 +65,17 @@ test "a stat is recorded with its first stored fact, and stays so if that's with
   expect state.stats.all().keys() == ["banned", "level"]
 }
 
+test "a survey finds the stat of every fact that an older build stored" {
+  count = each(0, 1, survey_size, survey_size + 1)
+  var state = State {}
+  for n in 0..count {
+    state.facts.insert(("p{n % 7}", "s{n}", Moment.epoch(), 0), Reported {})
+  }
+
+  while not state.is_surveyed() { state.survey_more() }
+  expect state.stats.all().keys() == List.filled_by(count, n => "s{n}").sorted()
+}
+
 fn for_everyone(id: MailingId) -> Mailing {
   items: Items = Map.of_pairs([("potion", 25), ("sword", 1)])
   Mailing { id, subject: "Sorry", items, as_of: Moment.epoch(), conditions: [] }
