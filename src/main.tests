@@ -42,6 +42,12 @@ fn reconnect() {
   connect()
 }
 
+fn restart() {
+  kill()
+  start([])
+  reconnect()
+}
+
 fn lose_power() {
   power_loss()
   start([])
@@ -809,9 +815,7 @@ fn withdraw_points_in_another_zone() {
 
   wrong = fact_at("2026-05-10T14:00:00+02:00", "ann", "points", 50_000)
   expect withdraw([wrong, wrong, fact_on("05-12", "ann", "points", 7)]) == withdrawn(1)
-  kill()
-  start([])
-  reconnect()
+  restart()
   expect mail_ids("ann") == ["exact", "new"]
 }
 
@@ -908,6 +912,64 @@ test "a claim that races a withdrawal gets the whole gift or none of it" {
     } else {
       expect error_code(reply) == "no_such_mail" and login("bo") == empty_mailbox
     }
+  })
+}
+
+// ## Misspelled stats
+
+const cys_ban = fact_on("05-20", "cy", "banned", 1)
+const clean = post("clean", prize, `{"stat":"banned","at_least":1,"exclude":true}`)
+
+// Ann, Bo and Cy are at level 8, and Cy is banned.
+fn with_ban(scenario: fn()) {
+  with_server(() => {
+    move_clock(day * 3_650)
+    for player in ["ann", "bo", "cy"] { record_on("05-20", player, "level", 8) }
+    expect send("game", batch("record", [cys_ban])) == ok
+    scenario()
+  })
+}
+
+fn expect_unknown(request: Str, stats: Str) {
+  reply = send("staff", request)
+  expect error_code(reply) == "unknown_stat" and reply.ends_with(`"stats":` + stats + "}")
+}
+
+fn misspell_the_ban() {
+  expect_unknown(clean.replace("banned", "baned"), `["baned"]`)
+  expect send("staff", `{"op":"list"}`) == `{"reply":"mailings","mailings":[]}`
+  expect send("staff", clean) == ok
+  expect mail_ids("ann") == ["clean"] and login("cy") == empty_mailbox
+  expect error_code(send("staff", clean.replace("banned", "baned"))) == "id_in_use"
+}
+
+fn post_before_stats_are_recorded() {
+  wins = `{"stat":"wins","measure":"total","at_least":1}`
+  free = post(
+    "free",
+    prize,
+    `{"stat":"spent","measure":"total","at_most":100},{"stat":"cheat","exclude":true},`
+      + `{"stat":"spent","at_least":500,"exclude":true},`
+      + wins,
+  )
+  expect_unknown(free, `["cheat","spent"]`)
+  expect send("staff", post("cup", prize, wins)) == ok
+  odd = post("odd", prize, `{"stat":"cheat","at_least":2,"at_most":1,"exclude":true}`)
+  expect error_code(send("staff", odd)) == "impossible"
+
+  later = "2030-01-01T00:00:00Z"
+  zeds = [fact_at(later, "zed", "cheat", 0), fact_at(later, "zed", "spent", 5)]
+  expect send("game", batch("record", zeds)) == ok
+  expect withdraw(zeds) == withdrawn(2)
+  restart()
+  expect send("staff", free) == ok
+  expect mail_ids("ann") == ["clean"]
+}
+
+test "a mailing that leaves players out by a stat is refused until that stat has been recorded" {
+  with_ban(() => {
+    misspell_the_ban()
+    post_before_stats_are_recorded()
   })
 }
 
