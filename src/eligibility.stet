@@ -123,6 +123,19 @@ pub proof fn impossible_mailings_judge_nobody(history: [Fact], mailing: Mailing)
   claim if mailing.is_impossible() and not mailing.can_be_lost() { not qualifies(history, mailing) }
 }
 
+// **Misspelled stats.** Each stat that a mailing may name before it's recorded is one that a player
+// needs a fact about. So a typo can hold a gift back, but never gives it away.
+pub proof fn a_typo_gives_nothing_away(history: [Fact], mailing: Mailing, condition: Condition) {
+  require mailing.conditions.has(condition), every fact in history { fact.stat != condition.stat }
+
+  claim if not condition.needs_recorded_stat() { not qualifies(history, mailing) }
+
+  // Any other condition that isn't an exclusion may be posted before its event.
+  claim if not condition.exclude {
+    condition.needs_recorded_stat() == meets(history, condition, mailing.as_of)
+  }
+}
+
 // Nothing that a player does after the date wins them a gift or costs them one, and nor does the
 // order of their facts.
 pub proof fn later_facts_change_nothing(a: [Fact], b: [Fact], mailing: Mailing) {

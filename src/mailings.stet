@@ -29,6 +29,11 @@ pub Condition is Json {
   omits_defaults = true
 }
 
+// True if misspelling its stat could let everyone through, so that it may name only a recorded one.
+pub fn Condition.needs_recorded_stat(self) -> Bool {
+  @exclude or (@measure is :total and (@at_least else 0) <= 0 <= (@at_most else 0))
+}
+
 // What staff post. It never changes afterward.
 pub data Mailing {
   id: MailingId,

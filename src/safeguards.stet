@@ -22,6 +22,16 @@ pub State is saved_state.Stored {
     kept_keys = tx.keeps_rule("a new mailing is stored under its own id", ids_match)
     proved require kept_keys
 
+    stats_are_known = after.mailings.all_changes(before.mailings, (_, earlier, later) => {
+      posted = later else return true
+      earlier is not none or posted.mailing.conditions.all(condition => {
+        not condition.needs_recorded_stat() or before.stats.has(condition.stat)
+      })
+    })
+
+    kept_spelling = tx.keeps_rule("a new mailing excludes only by recorded stats", stats_are_known)
+    proved require kept_spelling
+
     // This rule and the next keep a withdrawal from taking the rest of a gift that was begun.
     removals_are_marked = after.facts.all_changes(before.facts, (key, _, later) => {
       later is not none or after.corrected.has(key.0)

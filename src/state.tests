@@ -252,6 +252,17 @@ test "no change can remove a fact without marking its player, or remove that mar
   expect not is_allowed(state => state.corrected.remove("ed"))
 }
 
+fn excluding(id: MailingId, stat: Stat) -> Mailing {
+  Mailing { ..for_everyone(id), conditions: [mailings.Condition { stat, exclude: true }] }
+}
+
+test "no change can post a mailing that excludes by a stat that was never recorded" {
+  for (stat, is_recorded) in [("level", true), ("levle", false)] {
+    posted = Posted { status: :open, mailing: excluding("new", stat) }
+    expect is_allowed(state => state.mailings.put("new", posted)) == is_recorded
+  }
+}
+
 test "no change can forget that a stat was recorded" {
   expect not is_allowed(state => state.stats.remove("level"))
 }
