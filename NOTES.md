@@ -27,6 +27,7 @@ None.
 14. A late fact never costs anyone a mailing whose conditions use only `any` and exclude nobody.
 15. A withdrawal removes the stored facts that it lists, and no others.
 16. A withdrawal is saved whole or not at all, and once acknowledged it survives a crash.
+17. No new mailing is accepted that excludes players by a stat that was never recorded.
 
 ## Other rules
 - A fact that's reported late counts, since what matters is when it happened. It can win a player a
@@ -35,6 +36,9 @@ None.
 - Without a `measure`, `{"stat":"level","at_most":9}` rewards every veteran who was once reported at
   level 9 or below.
 - A total whose `since` is after the mailing's date is `impossible`, even if 0 is in its range.
+- A stat doesn't count as recorded if its facts were only in refused batches, or if they were all
+  withdrawn under a build from before `unknown_stat`, which kept no trace of them.
+- A mailing that such a build accepted with a misspelled stat stays open until staff recall it.
 - Two facts with the same stat, time and value are one fact, so a total counts them once even if
   they were separate events.
 - A mailing with no conditions goes to everyone with a fact dated on or before its date.

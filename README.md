@@ -29,8 +29,9 @@ again.** The server starts on whatever data it finds. Gifts that were claimed si
 players' mailboxes, and their new claims have new ids, so a game server can't tell that they're
 repeats.
 
-Data from before measures, exclusions, groups or withdrawals opens as it is. Take a backup first if
-you may want to go back, since an older build refuses data that uses them.
+An older build's data opens as it is. The first start on data from before `unknown_stat` reads every
+fact once, to find the stats, and listens only after that. Take a backup first if you may want to go
+back, since an older build refuses the data from then on.
 
 In another bash shell, this posts a gift and collects the part that fits in two slots:
 
@@ -97,6 +98,17 @@ and all others pass. An empty range of values or times gets `impossible`, even i
 | had never been banned | `{"stat":"banned","at_least":1,"exclude":true}` |
 
 Report `points` as each amount that's earned, and `banned` as 1 for a ban and 0 when it's lifted.
+
+**Misspelled stats.** A new mailing gets `unknown_stat` if an exclusion, or a `total` whose range
+includes 0, names a stat that has never been recorded. That error also has `stats`, which lists
+those stats once each, in order of name. It comes after `impossible` and before `too_many_open`. A
+stat has been recorded once any player's fact about it has been stored, whatever its date, even if
+it was withdrawn later. Other conditions aren't checked, so a prize can be posted before its event.
+
+**Only the spelling is checked.** The wrong stat or the wrong range is still accepted, and so is a
+typo that a game server has recorded too. A game that has banned nobody must first record a `banned`
+of 0, for any player. Use a made-up one, since a fact makes a player eligible for gifts, and an
+exclusion with no `at_least` leaves out a player with a 0 too.
 
 **Late facts.** Until a player's first claim on a mailing, `login` and `collect` judge them by the
 facts that are stored at that moment. So a late report can cost them a gift that they've seen, if it
@@ -187,17 +199,22 @@ Of every change that the server can save (src/safeguards.stet):
   confirmed, and it stays confirmed.
 - A mailing never changes, even in the order of its items. A recall is never undone, and no claim is
   made after one.
+- No new mailing has an exclusion, or a total whose range includes 0, on a stat that hasn't been
+  recorded. A stat that's recorded stays so.
 - A player never claims from two mailings of one group, and only a claim settles a group.
 - A gift that a player has claimed from stays offered until it's recalled, whatever is reported or
   withdrawn, so long as the clock isn't set back.
 - A new claim is on a gift that's offered to the player.
+- A stat counts as recorded only once a fact about it is stored, and each new fact's stat does.
+  Finding the stats of an older build's facts is only tested.
 
-The rules behind all but the last are also checked as the server runs, before each change is saved.
+The rules behind all but the last two are also checked as the server runs, before each change is saved.
 
 Of each request (src/state.stet, src/inventory.stet and src/eligibility.stet):
 - **`post`** succeeds only if the mailing is then open just as it was given, with its items in that
   order. A repost gets the answer that's listed above. A new mailing is refused just when a
-  condition has an empty range, or 1,000 are open. A repost or a refused post changes nothing.
+  condition has an empty range, it has unknown stats, or 1,000 are open. `unknown_stat` names
+  exactly those stats, once each and in order. A repost or a refused post changes nothing.
 - **`recall`** succeeds for any mailing that exists, and leaves it recalled. Neither it nor `post`
   touches anything else.
 - **`record`** stores every fact in the batch, and no other. It's refused just when its new facts
@@ -220,6 +237,8 @@ Of each request (src/state.stet, src/inventory.stet and src/eligibility.stet):
 - Neither `collect` nor `confirm` changes anything of another player's.
 - Who qualifies is just as the measures and exclusions above say. A total can't overflow, and counts
   each stored fact once.
+- If a condition is one that `unknown_stat` doesn't check, nobody qualifies without a fact about its
+  stat. So a typo there can hold a gift back, but never gives it away.
 - Neither the order of the facts, nor those dated after a mailing's date, make a difference to who
   qualifies. Adding facts disqualifies nobody from a mailing whose conditions use only `any` and
   exclude nobody.
@@ -261,7 +280,7 @@ passing that check. That ids differ between players rests on the library.
 - That acknowledged writes survive crashes and disk faults, that a batch or a withdrawal is saved
   whole or not at all, and that game servers can race (src/main.tests).
 - That data from before measures, exclusions, groups and withdrawals keeps its meaning
-  (test/old_data.py).
+  (test/old_data.py), and that the stats in older data are all found (test/old_stats.py).
 - That the later start above refuses to run without its data (test/restarting.py).
 - Whole sequences of requests, against a plain model (src/model.tests).
 - The largest requests (test/largest.py), full histories (test/full_histories.py), and two million

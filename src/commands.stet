@@ -5,9 +5,10 @@ import server/saved_state
 import server/store
 import ./access { Caller }
 import ./protocol {
-  Collection, Confirmation, error_reply, history_full_reply, Reply, Request, Withdrawn,
+  Collection, Confirmation, error_reply, history_full_reply, Reply, Request, unknown_stat_reply,
+  Withdrawn,
 }
-import ./refusal { HistoryFull, Refusal }
+import ./refusal { HistoryFull, Refusal, UnknownStats }
 import ./state { Claim, database, State }
 
 // Finds the stats of the facts that an older build stored. It goes on from where it was stopped,
@@ -82,6 +83,7 @@ pub fn respond(caller: Caller, request: Request) -> Reply {
     match e {
       Refusal(refusal) => error_reply(refusal.name, refusal.message)
       HistoryFull(full) => history_full_reply(full.players)
+      UnknownStats(unknown) => unknown_stat_reply(unknown.stats)
       error.Error(failure) => {
         Log.line("the store failed: {failure}")
         error_reply("unavailable", "this may or may not have been saved, so send it again later")

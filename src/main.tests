@@ -516,6 +516,7 @@ fn with_players(scenario: fn()) {
     record_on("05-15", "cy", "level", 29)
     record_on("05-03", "dee", "session", 1)
     record_on("06-02", "eve", "session", 1)
+    record_on("05-01", "zed", "banned", 0)  // so that a mailing can exclude the banned
     scenario()
   })
 }

@@ -5,7 +5,7 @@ import ./inventory { Inventory, Stacking }
 import ./items { Items }
 import ./mailings { Condition, Mailing, Measure }
 import ./names { GroupId }
-import ./refusal { HistoryFull, Refusal }
+import ./refusal { HistoryFull, Refusal, UnknownStats }
 import ./state { Claim, Mail, State }
 
 type Player = ann | anna | bo  // One name begins with another, so their keys are neighbors.
@@ -63,6 +63,7 @@ type Model {
   offers: Map<Text, Offer> = Map(),
   recalled: List<Text> = [],
   events: List<Event> = [],
+  ever_recorded: List<Stat> = [],
   claims: List<ModelClaim> = [],
 }
 
@@ -122,6 +123,16 @@ fn Model.overfilled(self, events: [Event]) -> List<Text> {
   Player.all
     .filter(player => distinct.count(event => event.player == player) > @max_facts)
     .map(player => "{player.name}")
+    .sorted()
+}
+
+// Returns the stats that were never recorded, of the exclusions and of the totals that 0 would
+// meet.
+fn Model.unknown_stats(self, offer: Offer) -> List<Text> {
+  Stat.all
+    .filter(stat => not @ever_recorded.has(stat))
+    .filter(stat => offer.tests.any(it => it.stat == stat and (it.exclude or it.is_met([]))))
+    .map(stat => "{stat.name}")
     .sorted()
 }
 
@@ -221,6 +232,8 @@ fn post(edit state: State, edit model: Model, id: Str, offer: Offer) {
     it => (it.since else 0) > offer.date or (it.least else 0) > (it.most else 3)
   ) {
     expect state.post(offer.mailing(id)) fails Refusal.impossible
+  } else if not model.unknown_stats(offer).is_empty() {
+    expect state.post(offer.mailing(id)) fails UnknownStats { stats: model.unknown_stats(offer) }
   } else {
     state.post(offer.mailing(id))
     model.offers[id] = offer
@@ -240,6 +253,7 @@ fn record(edit state: State, edit model: Model, events: [Event]) {
   others = events.filter(event => not players.has(event.player.name))
   state.record_all(others.map(event => event.report()), model.max_facts)
   model.events.extend(others)
+  model.ever_recorded.extend(others.map(event => event.stat))
 }
 
 // The model forgets that the events were ever reported.
@@ -377,6 +391,11 @@ type ShortRun = List<Step> where it.size <= 12
 test "they agree when gifts come and go around the end of a page" (steps: ShortRun) {
   second: List<Step> = [:post(:second, Offer { date: 2, tests: [], swords_first: true })]
   compare(second + steps, fillers: 49)
+}
+
+test "they agree on which stats are unknown, from an empty server on" (steps: List<Step>) {
+  var state = State.new(), model = Model {}
+  for index, step in steps { take_step(edit state, edit model, step, "claim-{index}") }
 }
 
 test "they agree on who a batch would overfill" (batches: List<Events>, max_facts: Few) {

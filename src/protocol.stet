@@ -3,7 +3,7 @@ import json { Json }
 import ./history { Report }
 import ./inventory { Inventory }
 import ./mailings { Mailing }
-import ./names { ClaimId, MailingId, PlayerId }
+import ./names { ClaimId, MailingId, PlayerId, Stat }
 import ./state { Claim, Listing, Mailbox }
 
 // A connection's first line.
@@ -53,13 +53,24 @@ pub Reply is Json {
 }
 
 pub data Withdrawn { count: Int }
-pub data Problem { code: Text, message: Text, players: List<PlayerId>? = none }
+
+pub data Problem {
+  code: Text,
+  message: Text,
+  players: List<PlayerId>? = none,
+  stats: List<Stat>? = none,
+}
 
 pub fn error_reply(code: Str, message: Str) -> Reply { :error(Problem { code, message }) }
 
 pub fn history_full_reply(players: List<PlayerId>) -> Reply {
   message = "this batch would take these players past the limit on facts, so none of it was saved"
   :error(Problem { code: "history_full", message, players })
+}
+
+pub fn unknown_stat_reply(stats: List<Stat>) -> Reply {
+  message = "no fact about these stats has ever been recorded, so check their spelling"
+  :error(Problem { code: "unknown_stat", message, stats })
 }
 
 // Unknown fields are refused, since a misspelled condition would give a gift to the wrong players.

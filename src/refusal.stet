@@ -1,4 +1,4 @@
-import ./names { PlayerId }
+import ./names { PlayerId, Stat }
 
 // Why a request was refused. The client gets the case's name and its message.
 pub table Refusal | message: Str {
@@ -17,3 +17,7 @@ pub table Refusal | message: Str {
 
 // A batch would take these players past the limit on facts. Its code is `history_full`.
 pub data HistoryFull { players: List<PlayerId> }
+
+// A mailing needs these stats to have been recorded, and they never were. Its code is
+// `unknown_stat`.
+pub data UnknownStats { stats: List<Stat> }

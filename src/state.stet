@@ -10,7 +10,7 @@ import ./inventory { Inventory }
 import ./items { comes_before, count_of, Items }
 import ./mailings { Mailing }
 import ./names { ClaimId, GroupId, MailingId, PlayerId, Stat }
-import ./refusal { HistoryFull, Refusal }
+import ./refusal { HistoryFull, Refusal, UnknownStats }
 
 // A login reads all of a player's facts. This allows 27 a day for ten years.
 const max_facts_per_player = 100_000
@@ -104,11 +104,19 @@ pub fn State.post(edit self, mailing: Mailing) {
     }
     none => if mailing.is_impossible() {
       fails Refusal.impossible
+    } else if any stat: Stat { (old self).is_unknown(stat, mailing) } {
+      fails UnknownStats { .. }
     } else if open_count >= 1_000 {
       fails Refusal.too_many_open
     } else {
       succeeds and identical(@mailings.row(mailing.id), some(Posted { status: :open, mailing }))
     }
+  }
+
+  // The refusal names all of those stats and no others, once each and in order.
+  claim if fails UnknownStats { stats } {
+    (every i in 1..stats.size { stats[i - 1] < stats[i] })
+      and every stat: Stat { stats.has(stat) == (old self).is_unknown(stat, mailing) }
   }
 
   claim if fails or earlier is not none { identical(self, old self) }
@@ -122,11 +130,39 @@ pub fn State.post(edit self, mailing: Mailing) {
   }
 
   if mailing.is_impossible() { fail Refusal.impossible }
+  stats = @unknown_stats(mailing)
+  if not stats.is_empty() { fail UnknownStats { stats } }
   if @mailings.count_by(it => it.status, Status.open.name) >= max_open_mailings {
     fail Refusal.too_many_open
   }
 
   @mailings.insert(mailing.id, Posted { status: :open, mailing })
+}
+
+fn State.unknown_stats(self, mailing: Mailing) -> List<Stat> {
+  claim every stat: Stat { result.has(stat) == @is_unknown(stat, mailing) }
+  claim every i in 1..result.size { result[i - 1] < result[i] }
+
+  var stats = List<Stat>()
+  for condition in mailing.conditions {
+    invariant stats.all_distinct(it => it)
+
+    if condition.needs_recorded_stat() and not @stats.has(condition.stat) {
+      stats.push_unique(condition.stat)
+    }
+  }
+
+  spec unsorted = stats
+  stats.sort()
+  proof permutation_distinct(unsorted, stats, it => it)
+  prove stats.all_distinct(it => it)
+  stats
+}
+
+spec fn State.is_unknown(self, stat: Stat, mailing: Mailing) -> Bool {
+  not @was_recorded(stat) and any condition in mailing.conditions {
+    condition.stat == stat and condition.needs_recorded_stat()
+  }
 }
 
 // Claims that were already made stand, since the game may have granted their items.

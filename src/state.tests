@@ -81,6 +81,10 @@ fn for_everyone(id: MailingId) -> Mailing {
   Mailing { id, subject: "Sorry", items, as_of: Moment.epoch(), conditions: [] }
 }
 
+fn excluding(id: MailingId, stat: Stat) -> Mailing {
+  Mailing { ..for_everyone(id), conditions: [mailings.Condition { stat, exclude: true }] }
+}
+
 test "a mailbox comes in pages, and the last has no next" {
   var state = State {}
   state.record_all([level("ann", 1, 0)])
@@ -108,6 +112,7 @@ test "a recall makes room for another mailing" {
   for n in 0..1_000 { state.post(for_everyone("m{n}")) }
 
   expect state.post(for_everyone("more")) fails Refusal.too_many_open
+  expect state.post(excluding("more", "baned")) fails UnknownStats { stats: ["baned"] }
   state.post(for_everyone("m0"))
   state.recall("m0")
   state.post(for_everyone("more"))
@@ -250,10 +255,6 @@ test "no change can remove a fact without marking its player, or remove that mar
   expect is_allowed(state => { _ = state.withdraw_all([level("ann", 1, 0)]) })
   expect not is_allowed(state => state.facts.remove(("ann", "level", Moment.epoch(), 1)))
   expect not is_allowed(state => state.corrected.remove("ed"))
-}
-
-fn excluding(id: MailingId, stat: Stat) -> Mailing {
-  Mailing { ..for_everyone(id), conditions: [mailings.Condition { stat, exclude: true }] }
 }
 
 test "no change can post a mailing that excludes by a stat that was never recorded" {

@@ -67,6 +67,7 @@ os.mkdir("withdrawing")
 os.chdir("withdrawing")
 with server():
     staff, game = Client(STAFF_TOKEN), Client(GAME_TOKEN)
+    game.do("record", facts=[fact("zed", 0, "banned")])
     for mailing, condition in [
         ("vet", {"stat": "level", "at_least": 60}),
         ("new", {"stat": "level", "measure": "latest", "at_most": 9}),
