@@ -974,6 +974,53 @@ test "a mailing that leaves players out by a stat is refused until that stat has
   })
 }
 
+// ## Keys
+
+// The key is given as JSON.
+fn with_key(key: Str, request: Str) -> Text {
+  request.replace(`"inventory"`, `"key":KEY,"inventory"`.replace("KEY", key))
+}
+
+fn collect_by(key: Str, player: Str, free_slots: Int = 1, id: Str = "clean") -> Text {
+  send("game", with_key("\"{key}\"", collect(player, free_slots).replace("gift", id)))
+}
+
+fn resend_after_confirming() {
+  first = collect_by("k1", "ann")
+  expect first.ends_with(`"items":{"potion":10}}`)
+  expect collect_by("k2", "ann") == first
+  expect send("game", confirm("ann", first)) == ok
+
+  restart()
+  for key in ["k1", "k2"] { expect error_code(collect_by(key, "ann")) == "key_used" }
+  expect error_code(collect_by("k1", "ann", id: "nope")) == "key_used"
+  expect login("ann")
+    == `{"reply":"mailbox","mail":[{"id":"clean","subject":"s","body":"","items":{"potion":15}}]}`
+  expect collect_by("k1", "bo").ends_with(`"items":{"potion":10}}`)
+}
+
+fn resend_after_a_refusal() {
+  expect error_code(collect_by("k3", "ann", free_slots: 0)) == "no_room"
+  second = collect_by("k3", "ann")
+  expect second.ends_with(`"items":{"potion":10}}`)
+  expect collect_by("k1", "ann") == second
+  expect send("game", confirm("ann", second)) == ok
+  expect collect_from("clean", "ann", 1).ends_with(`"items":{"potion":5}}`)
+
+  for key in ["null", `""`] {
+    expect error_code(send("game", with_key(key, collect("ann", 1)))) == "bad_request"
+    reconnect()
+  }
+}
+
+test "a late copy of a `collect` with a key claims nothing" {
+  with_ban(() => {
+    expect send("staff", clean) == ok
+    resend_after_confirming()
+    resend_after_a_refusal()
+  })
+}
+
 // ## Access
 
 test "a connection that doesn't begin with a valid token is closed, and runs nothing" {
