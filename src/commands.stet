@@ -59,12 +59,13 @@ pub fn respond(caller: Caller, request: Request) -> Reply {
       and after == sent.after
   }
 
-  claim before State.collect(_, player, id, inventory, _, _) {
+  claim before State.collect(_, player, id, inventory, _, _, key) {
     caller.role is :game_server
       and request is :collect(sent)
       and player == sent.player
       and id == sent.mailing
       and identical(inventory, sent.inventory)
+      and key == sent.key
   }
 
   claim before State.confirm(_, player, id) {
@@ -149,11 +150,11 @@ fn run(caller: Caller, request: Request) -> Reply {
         store.read_state(database.state(), state => state.mailbox(login.player, login.after, now))
       )
     }
-    :collect(Collection { player, mailing, inventory }) => {
+    :collect(Collection { player, mailing, inventory, key }) => {
       // Game servers tell claims apart by id. A counter would repeat ids after a restored backup.
       made = database.change(rules.no_caller(), (state, tx) => {
         // allow(slow-guard): an id is a few dozen bytes.
-        state.collect(player, mailing, inventory, tx.now, tx.new_id())
+        state.collect(player, mailing, inventory, tx.now, tx.new_id(), key)
       })
 
       :claimed(made)

@@ -1104,6 +1104,42 @@ test "whatever fails, a claim that either of two game servers has seen is the on
   })
 }
 
+test "whatever fails, copies of one request make one claim, however they race its confirmation" {
+  request = with_key(`"k1"`, collect("ann", 1))
+  with_gift(() => {
+    for i in 0..2 { sign_in("game-{i}", game_token) }
+    var replies = simulate(() => tasks.map_index(2, i => collect_and_confirm("game-{i}", request)))
+
+    reconnect()
+    replies.push(collect_and_confirm("game", request))
+    expect Set.of(replies.filter(is_claim)).size == 1
+    expect error_code(send("game", request)) == "key_used"
+    expect login("ann") == whole_gift.replace("25", "15")
+  })
+}
+
+// The second key's request only repeats a claim, but it too has to wait for the disk.
+test "whatever fails, a key that was answered with a repeated claim stays used" {
+  request = with_key(`"k2"`, collect("ann", 1))
+  with_gift(() => {
+    made = send("game", collect("ann", 1))
+    repeated = simulate(() => send("game", request))
+
+    reconnect()
+    expect send("game", confirm("ann", made)) == ok
+    if is_claim(repeated) {
+      expect repeated == made and error_code(send("game", request)) == "key_used"
+    }
+  })
+}
+
+// Returns the reply to Ann's request, having tried to confirm any claim that it holds.
+fn collect_and_confirm(connection: Str, request: Str) -> Text {
+  reply = send(connection, request)
+  if is_claim(reply) { _ = send(connection, confirm("ann", reply)) }
+  reply
+}
+
 test "whatever fails, two game servers that race to choose for a player get one gift of the group" {
   ids: List<Text> = ["pick-a", "pick-b"]
   with_server(() => {

@@ -4,7 +4,7 @@ import ./history { Report }
 import ./inventory { Inventory, Stacking }
 import ./items { Items }
 import ./mailings { Condition, Mailing, Measure }
-import ./names { GroupId }
+import ./names { GroupId, RequestKey }
 import ./refusal { HistoryFull, Refusal, UnknownStats }
 import ./state { Claim, Mail, State }
 
@@ -13,6 +13,7 @@ type Gift = first | second | third
 type Group = first | tier  // One has the name of a gift, which means nothing.
 type Stat = level | rank
 type Item = potion | sword
+type Key = k1 | k2
 type Small = Int where 0 <= it <= 3
 type Few = Int where 1 <= it <= 3
 
@@ -43,7 +44,7 @@ type Step =
   | record(Events)
   | withdraw(Events)
   | withdraw_recent(Few)  // Generated events seldom match stored ones.
-  | collect(Player, Gift, Bag)
+  | collect(Player, Gift, Bag, Key?)
   | confirm(Player)
   | confirm_again(Player)
   | tick
@@ -55,6 +56,7 @@ data ModelClaim {
   gift: Text,
   items: List<Item>,
   is_confirmed: Bool = false,
+  keys: List<Key?> = [],  // those of the requests that were answered with it
 }
 
 type Model {
@@ -140,8 +142,18 @@ fn Bag.pile(self, item: Item) -> Pile? {
   if item is :potion { @potions } else { @swords }
 }
 
-fn Model.collect(edit self, player: Player, gift: Str, bag: Bag, id: Str) -> ModelClaim {
-  if @unconfirmed(player) is some(earlier) { return earlier }
+fn Model.collect(edit self, player: Player, gift: Str, bag: Bag, id: Str, key: Key?) -> ModelClaim {
+  for edit earlier in @claims {
+    if earlier.player == player and not earlier.is_confirmed {
+      earlier.keys.push(key)
+      return copy earlier
+    }
+  }
+
+  if key is not none and @claims.any(made => made.player == player and made.keys.has(key)) {
+    fail Refusal.key_used
+  }
+
   if not @is_offered(player, gift) { fail Refusal.no_such_mail }
   left = @left(player, gift)
   if left.is_empty() { fail Refusal.nothing_left }
@@ -163,7 +175,7 @@ fn Model.collect(edit self, player: Player, gift: Str, bag: Bag, id: Str) -> Mod
   }
 
   if taken.is_empty() { fail Refusal.no_room }
-  made = ModelClaim { id, player, gift, items: taken }
+  made = ModelClaim { id, player, gift, items: taken, keys: [key] }
   @claims.push(made)
   made
 }
@@ -180,6 +192,8 @@ fn ModelClaim.real(self) -> Claim {
   counts = @items.chunks_by(item => item).map(run => (run[0], run.size))
   Claim { id: @id, mailing: @gift, items: as_items(counts) }
 }
+
+fn real_key(key: Key?) -> RequestKey? { (try key).name }
 
 fn Offer.group_id(self) -> GroupId? { (try @group).name }
 
@@ -282,11 +296,12 @@ fn take_step(edit state: State, edit model: Model, step: Step, new_id: Str) {
     :record(events) => record(edit state, edit model, events)
     :withdraw(events) => withdraw(edit state, edit model, events)
     :withdraw_recent(count) => withdraw(edit state, edit model, copy model.events.last_items(count))
-    :collect(player, gift, bag) => {
+    :collect(player, gift, bag, key) => {
       now = Moment.from_seconds(model.now)
-      expected = outcome(() => model.collect(player, gift.name, bag, new_id).real())
-      expect outcome(() => state.collect(player.name, gift.name, bag.inventory(), now, new_id))
-        == expected
+      expected = outcome(() => model.collect(player, gift.name, bag, new_id, key).real())
+      expect outcome(
+        () => state.collect(player.name, gift.name, bag.inventory(), now, new_id, real_key(key))
+      ) == expected
     }
     :confirm(player) => for edit made in model.claims {
       if made.player == player {
@@ -364,7 +379,7 @@ test "they agree when late facts come after a first claim" (measure: Measure, st
   one_potion = Bag { free_slots: 1, potions: Pile { stack_size: 1, room: 0 }, swords: none }
   begun: List<Step> = [
     :post(:second, Offer { date: 2, tests: [too_high] }),
-    :collect(:ann, :second, one_potion),
+    :collect(:ann, :second, one_potion, none),
   ]
 
   compare(begun + steps, fillers: 0)
@@ -372,8 +387,25 @@ test "they agree when late facts come after a first claim" (measure: Measure, st
 
 test "they agree when the fact that won a gift is withdrawn after a first claim" (steps: ShortRun) {
   one_potion = Bag { free_slots: 1, potions: Pile { stack_size: 1, room: 0 }, swords: none }
-  begun: List<Step> = [:collect(:ann, :first, one_potion), :withdraw_recent(1)]
+  begun: List<Step> = [:collect(:ann, :first, one_potion, none), :withdraw_recent(1)]
   compare(begun + steps, fillers: 0)
+}
+
+data Call { player: Player, gift: Gift, key: Key?, slots: Small, is_confirmed: Bool }
+
+test "they agree when collections are resent, in any order" (calls: List<Call>) {
+  var steps: List<Step> = [
+    :record([Event { player: :anna, stat: :level, value: 1, time: 2 }]),
+    :post(:second, Offer { date: 2, tests: [] }),
+  ]
+
+  for call in calls {
+    bag = Bag { free_slots: call.slots, potions: Pile { stack_size: 1, room: 0 }, swords: none }
+    steps.push(:collect(call.player, call.gift, bag, call.key))
+    if call.is_confirmed { steps.push(:confirm(call.player)) }
+  }
+
+  compare(steps, fillers: 0)
 }
 
 test "they agree when two players have a choice of gifts" (group: Group, steps: List<Step>) {

@@ -8,5 +8,6 @@ pub type PlayerId = Name
 pub type ItemId = Name
 pub type Stat = Name
 pub type ClaimId = Name
+pub type RequestKey = Name
 
 fn is_name(text: Str) -> Bool { 1 <= text.size <= 64 and text.bytes.all(c => c is '!'..='~') }

@@ -3,7 +3,7 @@ import json { Json }
 import ./history { Report }
 import ./inventory { Inventory }
 import ./mailings { Mailing }
-import ./names { ClaimId, MailingId, PlayerId, Stat }
+import ./names { ClaimId, MailingId, PlayerId, RequestKey, Stat }
 import ./state { Claim, Listing, Mailbox }
 
 // A connection's first line.
@@ -36,8 +36,16 @@ pub data Recall { id: MailingId }
 pub data Page { after: MailingId? = none }
 pub data Batch { facts: Reports }
 pub data Login { player: PlayerId, after: MailingId? = none }
-pub data Collection { player: PlayerId, mailing: MailingId, inventory: Inventory }
 pub data Confirmation { player: PlayerId, id: ClaimId }
+
+pub data Collection {
+  player: PlayerId,
+  mailing: MailingId,
+  inventory: Inventory,
+  key: RequestKey? = none,  // It's the same in each retry of one request.
+}
+
+pub Collection is Json { null_is_none = false }
 
 pub type Reply =
   | ok

@@ -9,6 +9,7 @@ pub table Refusal | message: Str {
   impossible      | "nobody could meet one of these conditions"
   too_many_open   | "the server has as many open mailings as it allows, so recall an old one"
   no_such_mailing | "no mailing has this id"
+  key_used        | "a request with this key has already been answered with a claim"
   no_such_mail    | "this player has no such mail"
   nothing_left    | "this player has claimed all of this gift"
   no_room         | "nothing that's left of this gift fits the inventory"

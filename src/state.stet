@@ -9,7 +9,7 @@ import ./history { Fact, Report }
 import ./inventory { Inventory }
 import ./items { comes_before, count_of, Items }
 import ./mailings { Mailing }
-import ./names { ClaimId, GroupId, MailingId, PlayerId, Stat }
+import ./names { ClaimId, GroupId, MailingId, PlayerId, RequestKey, Stat }
 import ./refusal { HistoryFull, Refusal, UnknownStats }
 
 // A login reads all of a player's facts. This allows 27 a day for ten years.
@@ -598,6 +598,7 @@ pub fn State.collect(
   inventory: Inventory,
   now: Moment,
   new_id: ClaimId,
+  _key: RequestKey? = none,
 ) -> Claim {
   // **Repeating.** The claim that's returned is the one that's saved, and is returned from then on.
   claim if succeeds { @unconfirmed.row(player) == result }
