@@ -28,6 +28,7 @@ None.
 15. A withdrawal removes the stored facts that it lists, and no others.
 16. A withdrawal is saved whole or not at all, and once acknowledged it survives a crash.
 17. No new mailing is accepted that excludes players by a stat that was never recorded.
+18. One player's key never makes two claims, even across a crash.
 
 ## Other rules
 - A fact that's reported late counts, since what matters is when it happened. It can win a player a
@@ -44,13 +45,11 @@ None.
 - A mailing with no conditions goes to everyone with a fact dated on or before its date.
 - An unconfirmed claim outlives a recall, and can't be cancelled. It holds up that player's other
   gifts until it's confirmed, even if it no longer fits their inventory.
-- A `collect` that's repeated after its claim was confirmed makes a new claim on the leftovers, for
-  slots that may have been filled since.
 - A player at the limit on facts can't have another until one is withdrawn. Until then they miss
   every gift that needs one, and a new ban can't exclude them. A login or a collection reads all of
   the player's facts, at the cost that README.md gives.
 - The server starts on whatever data it finds, even an older backup or a log that has lost its end.
-  Claims that it has forgotten can then be granted again, and no longer settle their groups.
+  Claims that it has forgotten can then be granted again, and no longer settle their groups or use up their keys.
 - Times are kept to the microsecond, and finer digits are dropped.
 - A mailing's id can never be used for a different one, even after a recall.
 - A mailing opens at the first whole millisecond that isn't before its date, for `login` and

@@ -43,7 +43,7 @@ In another bash shell, this posts a gift and collects the part that fits in two 
     staff '{"op":"post","id":"outage","subject":"Sorry!","items":{"potion":25},"as_of":"2026-06-01T00:00:00Z","conditions":[{"stat":"level","at_least":30}]}'
     game '{"op":"hello","token":"game-0123456789abcdef"}'
     game '{"op":"record","facts":[{"player":"ann","stat":"level","value":31,"at":"2026-05-20T18:00:00Z"}]}'
-    game '{"op":"collect","player":"ann","mailing":"outage","inventory":{"free_slots":2,"stacks":{"potion":{"stack_size":10}}}}'
+    game '{"op":"collect","player":"ann","mailing":"outage","key":"eu1-7f3a9c","inventory":{"free_slots":2,"stacks":{"potion":{"stack_size":10}}}}'
     game '{"op":"login","player":"ann"}'
 
 The last two replies are like these:
@@ -53,8 +53,9 @@ The last two replies are like these:
 
 ## The protocol
 Each request and each reply is one line of JSON. The first request has to be `hello`. A write is on
-disk before its reply is sent, and any request is safe to send again, though a `record` and a
-`withdraw` of the same fact undo each other. Fields with a `?` are optional.
+disk before its reply is sent. **A `collect` without a `key` isn't safe to send again.** Any other
+request is, though a `record` and a `withdraw` of the same fact undo each other. Fields with a `?`
+are optional.
 
 | `op` | From | Fields | `reply` |
 |-|-|-|-|
@@ -65,7 +66,7 @@ disk before its reply is sent, and any request is safe to send again, though a `
 | `record` | game | `facts`, each with `player`, `stat`, `value` and `at` | `ok` |
 | `withdraw` | game | `facts`, as in `record` | `withdrawn`, with `count` |
 | `login` | game | `player`, `after?` | `mailbox`, with `unconfirmed?`, `mail` and `next?` |
-| `collect` | game | `player`, `mailing`, `inventory` | `claim`, with `id`, `mailing` and `items` |
+| `collect` | game | `player`, `mailing`, `inventory`, `key?` | `claim`, with `id`, `mailing` and `items` |
 | `confirm` | game | `player`, `id` | `ok` |
 
 Times are RFC 3339. Lists come in pages of 50, in order of id. If a reply has `next`, send that as
@@ -169,8 +170,18 @@ a large `room`.
 
 **Granting exactly once.** A player has at most one unconfirmed claim. Until it's confirmed, `login`
 shows it, and `collect` returns it whatever mailing or inventory is sent. So a game server should:
-1. Add the claim's items and save its id in one transaction, unless it has saved that id before.
-2. Send `confirm`.
+1. Send `collect` with a new `key`, and keep that key for its retries.
+2. Add the claim's items and save its id in one transaction, unless it has saved that id before.
+3. Send `confirm`.
+
+**Keys.** A key is a name that the game server makes up. Use random ones, since all game servers
+share a player's keys. A key is used, for that player and for good, once a `collect` with it is
+answered with a claim, new or repeated. A refusal doesn't use it, so a late copy of a refused request
+may still make a claim. An unconfirmed claim is returned whatever the key. Otherwise a used key gets
+`key_used` and changes nothing, whatever the mailing or inventory.
+
+Without a key, a copy that arrives after its claim was confirmed makes a new claim on the leftovers,
+for slots that may have been filled since.
 
 **Errors** are `{"reply":"error","code":"…","message":"…"}`. The codes in src/refusal.stet mean that
 nothing changed. After `unavailable` or no reply, a write may have been saved, so send it again.
@@ -197,6 +208,7 @@ Of every change that the server can save (src/safeguards.stet):
   down only by what a new claim holds, and never goes back up. No claim is empty.
 - A claim keeps its id and contents until it's confirmed. Only a claim that was made can be
   confirmed, and it stays confirmed.
+- A key that's used stays used.
 - A mailing never changes, even in the order of its items. A recall is never undone, and no claim is
   made after one.
 - No new mailing has an exclusion, or a total whose range includes 0, on a stat that hasn't been
@@ -225,10 +237,13 @@ Of each request (src/state.stet, src/inventory.stet and src/eligibility.stet):
 - **`login`** shows the unconfirmed claim, and exactly the gifts that are offered to the player and
   have something left, each with its group and just what's left. Its pages are in order, and skip
   and repeat nothing.
-- **`collect`** returns the unconfirmed claim if there is one, and changes nothing. Otherwise it
-  makes a claim just when the gift is offered to the player and some of what's left has room, and
-  gives the right refusal if not. A mailing whose date is still to come gets the same refusal as a
-  missing one. A new claim settles its mailing's group, and a refusal settles nothing.
+- **`collect`** returns the unconfirmed claim if there is one, and changes nothing but its key.
+  Otherwise it makes a claim just when it has no used key, the gift is offered to the player and
+  some of what's left has room, and gives the right refusal if not. A mailing whose date is still to
+  come gets the same refusal as a missing one. A new claim settles its mailing's group, and a
+  refusal settles nothing.
+- Every answer with a claim uses the request's key, for that player alone, and a refusal uses none.
+  So one player's key never makes two claims.
 - A new claim fits the inventory, and what's left of the gift goes down by just what the claim
   holds. It leaves a listed item behind only if its stacks are full and no slot is free. Free slots
   go to the items in the mailing's order.
@@ -256,7 +271,8 @@ Of who may do what (src/access.stet, src/talk.stet, src/commands.stet and src/ma
   It's only tested that the server really calls that function, on the latest saved data, and sends
   back its result or refusal.
 - They assume that the data began empty and that none was lost. After an older backup is restored,
-  or the end of the log is lost, a gift can be granted twice and a recall can be undone.
+  or the end of the log is lost, a gift can be granted twice, a key can be used again and a recall
+  can be undone.
 - They take the libraries' word for what the store's tables do, that a change is on disk when it
   returns and is dropped if it fails, and which tokens match.
 

@@ -1296,6 +1296,16 @@ test "a claim that can't be saved is never shown, and can be made again later" {
   })
 }
 
+test "a claim that can't be saved doesn't use its key" {
+  with_gift(() => {
+    set_disk_fault(:full)
+    expect error_code(collect_by("k1", "ann", id: "gift")) == "unavailable"
+
+    set_disk_fault(:ok)
+    expect is_claim(collect_by("k1", "ann", id: "gift"))
+  })
+}
+
 test "a claim that can't be saved doesn't settle its group" {
   with_players(() => {
     post_choice()

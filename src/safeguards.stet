@@ -123,6 +123,10 @@ pub State is saved_state.Stored {
     kept_endings = tx.keeps_rule("a confirmation ends an unconfirmed claim", receipts_have_claims)
     proved require kept_endings
 
+    keys_are_fixed = after.used_keys.all_old_rows(before.used_keys, _ => false)
+    kept_uses = tx.keeps_rule("a key is used for good", keys_are_fixed)
+    proved require kept_uses
+
     // This rule and the next keep a player's claims in a group to one mailing.
     choices_are_fixed = after.chosen.all_old_rows(before.chosen, _ => false)
     kept_choices = tx.keeps_rule("a group is settled for good", choices_are_fixed)

@@ -58,6 +58,9 @@ data Claimed { items: Items }
 // costs the same however many mailings the group has had.
 data Chosen { mailing: MailingId }
 
+// Marks a key that a `collect` came with, once that has been answered with a claim.
+data Used {}
+
 // The tables that grow with the number of players are on disk.
 pub type State {
   mailings: store.Table<MailingId, Posted, store.InMemory, MailingIndexes> = store.Table(),
@@ -68,6 +71,7 @@ pub type State {
   chosen: store.Table<(PlayerId, GroupId), Chosen, store.OnDisk> = store.Table(),
   corrected: store.Table<PlayerId, Corrected, store.OnDisk> = store.Table(),
   stats: store.Table<Stat, Recorded, store.OnDisk> = store.Table(),
+  used_keys: store.Table<(PlayerId, RequestKey), Used, store.OnDisk> = store.Table(),
   survey: Survey = :after(none),
 }
 
@@ -598,12 +602,19 @@ pub fn State.collect(
   inventory: Inventory,
   now: Moment,
   new_id: ClaimId,
-  _key: RequestKey? = none,
+  key: RequestKey? = none,
 ) -> Claim {
   // **Repeating.** The claim that's returned is the one that's saved, and is returned from then on.
   claim if succeeds { @unconfirmed.row(player) == result }
   claim if (old self).unconfirmed.row(player) is some(earlier) {
-    succeeds and result == earlier and identical(self, old self)
+    succeeds and result == earlier and identical(self, State { ..old self, used_keys: @used_keys })
+  }
+
+  // **Keys.** Any answer with a claim uses the key, and nothing else uses one.
+  claim if succeeds and key is some(sent) {
+    @has_used(player, key) and @used_keys.differs_only_at((old self).used_keys, (player, sent))
+  } else {
+    identical(@used_keys, (old self).used_keys)
   }
 
   // A new claim fits, is on a gift that's for this player, and costs them just what it holds.
@@ -643,9 +654,12 @@ pub fn State.collect(
     }
   }
 
-  // A player gets a claim just when the gift is for them and there's room for some of what's left.
+  // A player gets a claim just when the key is unused, the gift is for them and there's room for
+  // some of what's left.
   claim if is_new {
-    if not (old self).offers(player, id, now) {
+    if (old self).has_used(player, key) {
+      fails Refusal.key_used
+    } else if not (old self).offers(player, id, now) {
       fails Refusal.no_such_mail
     } else if not (old self).has_leftovers(player, id) {
       fails Refusal.nothing_left
@@ -673,20 +687,37 @@ pub fn State.collect(
     claimed: @claimed,
     unconfirmed: @unconfirmed,
     chosen: @chosen,
+    used_keys: @used_keys,
   })
 
   claim @claimed.differs_only_at((old self).claimed, (player, id))
   claim @unconfirmed.differs_only_at((old self).unconfirmed, player)
 
-  if @unconfirmed.get(player) is some(earlier) { return earlier }
+  if @unconfirmed.get(player) is some(earlier) {
+    @use_key(player, key)
+    return earlier
+  }
 
+  if key is some(sent) and @used_keys.has((player, sent)) { fail Refusal.key_used }
   mailing = @offered_to(player, id, now) else fail Refusal.no_such_mail
   claimed = @claimed_by(player, id)
   left = items.minus(mailing.items, claimed)
   prove every item: Text { left.has(item) == (@left_of(player, id, item) > 0) }
+  prove @has_leftovers(player, id) == not left.is_empty()
   if left.is_empty() { fail Refusal.nothing_left }
   taken = inventory.fit(left)
+  prove every item: Text {
+    if taken.is_empty() and @left_of(player, id, item) > 0 { not inventory.has_room_for(item) }
+  }
+
   if taken.is_empty() { fail Refusal.no_room }
+  prove every first: Text, second: Text {
+    if comes_before(mailing.items, first, second)
+        and inventory.stacks.has(first)
+        and inventory.takes_a_slot(second, taken) {
+      count_of(taken, first) == count_of(left, first)
+    }
+  }
 
   // A game server would take a reused id for a claim that it had already granted.
   if @confirmed.has((player, new_id)) { panic("a new claim's id has been used before") }
@@ -696,7 +727,16 @@ pub fn State.collect(
   @claimed.put((player, id), Claimed { items: total })
   @unconfirmed.insert(player, made)
   if mailing.group is some(group) { @chosen.put((player, group), Chosen { mailing: id }) }
+  @use_key(player, key)
   made
+}
+
+fn State.use_key(edit self, player: PlayerId, key: RequestKey?) {
+  if key is some(sent) { @used_keys.put((player, sent), Used {}) }
+}
+
+spec fn State.has_used(self, player: PlayerId, key: RequestKey?) -> Bool {
+  key is some(sent) and @used_keys.row((player, sent)) is not none
 }
 
 // Returns the mailing, or none if it isn't on offer to this player.

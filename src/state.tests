@@ -124,8 +124,8 @@ fn potions(count: items.Count) -> Items { Map.of_pairs([("potion", count)]) }
 
 // Returns whether the rules allow an edit. Before it, "gift" and "other" are open, "old" is
 // recalled, Ann has an unconfirmed claim on 10 of the gift's 25 potions, and Bo has a confirmed
-// one. "red" and "blue" are in the group "color", and Di has a confirmed claim on 10 from "red".
-// Ed has had a fact withdrawn.
+// one. "red" and "blue" are in the group "color", and Di has a confirmed claim on 10 from "red",
+// made with the key "k1". Ed has had a fact withdrawn.
 fn is_allowed(make_edit: fn(edit State) fails Refusal) -> Bool {
   var before = State {}
   for id in ["gift", "other", "old"] { before.post(for_everyone(id)) }
@@ -141,7 +141,14 @@ fn is_allowed(make_edit: fn(edit State) fails Refusal) -> Bool {
 
   for id in ["red", "blue"] { before.post(Mailing { ..for_everyone(id), group: "color" }) }
   before.record_all([level("di", 1, 0)])
-  _ = before.collect("di", "red", Inventory { free_slots: 1, stacks }, Moment.epoch(), "first")
+  _ = before.collect(
+    "di",
+    "red",
+    Inventory { free_slots: 1, stacks },
+    Moment.epoch(),
+    "first",
+    "k1",
+  )
   before.confirm("di", "first")
 
   before.record_all([level("ed", 1, 0)])
@@ -266,6 +273,10 @@ test "no change can post a mailing that excludes by a stat that was never record
 
 test "no change can forget that a stat was recorded" {
   expect not is_allowed(state => state.stats.remove("level"))
+}
+
+test "no change can free a used key" {
+  expect not is_allowed(state => state.used_keys.remove(("di", "k1")))
 }
 
 test "no change can claim from a second mailing of a group" {
