@@ -1021,6 +1021,38 @@ test "a late copy of a `collect` with a key claims nothing" {
   })
 }
 
+// ## Correcting
+
+const earlier_ban = fact_on("05-19", "cy", "banned", 1)
+
+fn correction(wrong: [Text], right: [Text]) -> Text {
+  batch("withdraw", wrong).replace(`"facts"`, `"record":[` + right.join(",") + `],"facts"`)
+}
+
+// test/corrections.py has the race at its full size, and test/full_histories.py has the limit.
+test "a ban can be corrected in one request, and the player stays banned" {
+  with_ban(() => {
+    expect send("staff", clean) == ok
+    for (wrong, count) in [(cys_ban, 1), (cys_ban, 0), (earlier_ban, 1)] {
+      expect send("game", correction([wrong], [earlier_ban])) == withdrawn(count)
+      expect login("cy") == empty_mailbox
+    }
+
+    for request in [
+      correction([earlier_ban], []).replace("[]", "null"),
+      correction([earlier_ban], List.filled(1_001, cys_ban)),
+      correction([earlier_ban], []).replace("withdraw", "record"),
+    ] {
+      expect error_code(send("game", request)) == "bad_request"
+      reconnect()
+    }
+
+    expect error_code(send("staff", correction([], [cys_ban]))) == "forbidden"
+    expect send("game", correction([cys_ban, earlier_ban], [])) == withdrawn(1)
+    expect mail_ids("cy") == ["clean"]
+  })
+}
+
 // ## Access
 
 test "a connection that doesn't begin with a valid token is closed, and runs nothing" {

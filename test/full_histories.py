@@ -1,6 +1,6 @@
 #!/usr/bin/env python3
 """Fills histories to the real limit, and checks which players a refused batch names, and
-that a withdrawal makes room."""
+that a withdrawal makes room, even for its own `record`."""
 import os
 import sys
 
@@ -94,3 +94,25 @@ with server():
     game.do("record", facts=[ban])
     assert mail_ids(game, "max") == []
     assert refused_players(game, [sessions[0]]) == ["max"]
+
+# The limit applies to the result of a correction, and a refused one changes nothing.
+os.mkdir("../correcting")
+os.chdir("../correcting")
+with server():
+    staff, game = Client(STAFF_TOKEN), Client(GAME_TOKEN)
+    gift = dict(subject="s", items={"potion": 25}, as_of=DATE)
+    game.do("record", facts=[fact("cy", 1, "banned")])
+    staff.do("post", id="clean", **gift,
+             conditions=[{"stat": "banned", "at_least": 1, "exclude": True}])
+    for first in range(0, LIMIT, 1_000):
+        game.do("record", facts=sessions[first:first + 1_000])
+
+    refused = game.call("withdraw", facts=[sessions[0]], record=[ban, fact("max", 1, "muted")])
+    assert (refused.get("code"), refused.get("players")) == ("history_full", ["max"]), refused
+    assert mail_ids(game, "max") == ["clean"]
+    quiet = staff.call("post", id="quiet", conditions=[{"stat": "muted", "exclude": True}], **gift)
+    assert quiet["code"] == "unknown_stat", quiet
+
+    reply = game.call("withdraw", facts=[sessions[0]], record=[ban])
+    assert reply == {"reply": "withdrawn", "count": 1}, reply
+    assert mail_ids(game, "max") == []
