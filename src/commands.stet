@@ -107,6 +107,9 @@ fn run(caller: Caller, request: Request) -> Reply {
     any saved_state.Database<State>.change<Int>(_, _) returned saved { saved == withdrawn.count }
   }
 
+  // **One step.** A request makes one change or reads one version, so nobody sees half of another.
+  claim saved_state.Database.change.calls.size + saved_state.Database.state.calls.size <= 1
+
   // A write from the right role always gets as far as the store.
   claim match request {
     :post(_) | :recall(_) => if caller.role is :staff { saved_state.Database.change called }

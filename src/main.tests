@@ -1295,6 +1295,58 @@ test "whatever fails, a withdrawal is saved whole or not at all, and kept once i
   })
 }
 
+test "whatever fails, a correction is saved whole or not at all, and nobody is judged on half" {
+  bos_ban = fact_on("05-20", "bo", "banned", 1)
+  request = correction([cys_ban], [bos_ban, earlier_ban])
+  with_ban(() => {
+    expect send("staff", clean) == ok
+    sign_in("other-game", game_token)
+    (reply, collected) = simulate(() => {
+      tasks.all(() => send("game", request), () => collect_from("clean", "cy", 1, "other-game"))
+    })
+
+    // A later change waits out a correction that's still on its way to the disk.
+    reconnect()
+    if reply != withdrawn(1) { record_on("05-20", "ed", "level", 1) }
+
+    expect not is_claim(collected) and login("cy") == empty_mailbox
+    is_saved = login("bo") == empty_mailbox
+    expect is_saved or reply != withdrawn(1)
+    expect send("game", request) == withdrawn(if is_saved { 0 } else { 1 })
+  })
+}
+
+// A fact of Ann's that may win her "ten" or cost her it.
+type Day = Int where 1 <= it <= 3
+data Points { day: Day, is_penalty: Bool }
+type FewPoints = List<Points> where it.size <= 3
+
+fn points_facts(list: [Points]) -> List<Text> {
+  list.map(it => fact_on("05-0{it.day}", "ann", "points", if it.is_penalty { -10 } else { 10 }))
+}
+
+test "during any correction, a player has the mail from before it or from after it" (
+  stored: FewPoints,
+  wrong: FewPoints,
+  right: FewPoints,
+) {
+  with_ban(() => {
+    expect send("staff", post("ten", prize, `{"stat":"points","measure":"total","at_least":10}`))
+      == ok
+    expect send("game", batch("record", points_facts(stored))) == ok
+    sign_in("other-game", game_token)
+    before = login("ann")
+    request = correction(points_facts(stored.first_items(1) + wrong), points_facts(right))
+    (reply, seen) = simulate(only: [], () => {
+      tasks.all(() => send("other-game", request), () => List.filled_by(3, _ => login("ann")))
+    })
+
+    after = login("ann")
+    expect reply.starts_with(`{"reply":"withdrawn"`)
+    expect seen.all(mailbox => mailbox == before or mailbox == after)
+  })
+}
+
 // The facts that won Ann and Bo the gift.
 fn both_levels() -> List<Text> {
   ["ann", "bo"].map(who => fact_at(gift_date, who, "level", 30))
