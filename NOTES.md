@@ -16,7 +16,7 @@ None.
 7. Whatever the server has acknowledged survives a crash.
 8. When a post is answered `ok`, that mailing is open just as it was sent, with its items in that
    order.
-9. A refused post or batch changes nothing.
+9. A refused post, batch or correction changes nothing.
 10. With the named players' facts left out, a batch that got `history_full` fits the histories as
     they then stood.
 11. A player never claims from two mailings of one group, and a withdrawal never reopens a group.
@@ -25,10 +25,12 @@ None.
 13. Who qualifies depends only on the stored facts dated by the mailing's date, and never on the
     order in which they arrived.
 14. A late fact never costs anyone a mailing whose conditions use only `any` and exclude nobody.
-15. A withdrawal removes the stored facts that it lists, and no others.
+15. A withdrawal removes the stored facts that it lists, and no others. Those in its `record` end up
+    stored.
 16. A withdrawal is saved whole or not at all, and once acknowledged it survives a crash.
 17. No new mailing is accepted that excludes players by a stat that was never recorded.
 18. One player's key never makes two claims, even across a crash.
+19. A correction is saved whole or not at all, and nobody is judged on half of one.
 
 ## Other rules
 - A fact that's reported late counts, since what matters is when it happened. It can win a player a
@@ -64,7 +66,7 @@ None.
   everyone. One who has claimed from the wrong tier never gets the right one, though staff can make
   it up to them with a mailing outside the group.
 - A withdrawal passes over a fact that isn't stored, even one that's still on its way. Its count is
-  of the facts that it removed, so a repeat counts 0.
+  of the facts that it removed, so a repeat counts only those that are in its `record` too.
 - A batch of facts is saved whole or not at all, and a repeated fact is stored once.
 - A mailing leaves a player's mailbox once they've claimed all of it.
 - A request with an unknown field is refused, so that a misspelled condition can't be ignored.

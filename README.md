@@ -64,7 +64,7 @@ are optional.
 | `recall` | staff | `id` | `ok` |
 | `list` | staff | `after?` | `mailings`, with `mailings` and `next?` |
 | `record` | game | `facts`, each with `player`, `stat`, `value` and `at` | `ok` |
-| `withdraw` | game | `facts`, as in `record` | `withdrawn`, with `count` |
+| `withdraw` | game | `facts` and `record?`, each as in `record` | `withdrawn`, with `count` |
 | `login` | game | `player`, `after?` | `mailbox`, with `unconfirmed?`, `mail` and `next?` |
 | `collect` | game | `player`, `mailing`, `inventory`, `key?` | `claim`, with `id`, `mailing` and `items` |
 | `confirm` | game | `player`, `id` | `ok` |
@@ -121,13 +121,14 @@ time and value, in whatever time zone it's written. It passes over the others. `
 this request removed, with one that's listed twice counted once, so a low count can mean a mistyped
 fact. It's also 0 when you repeat a withdrawal that was saved, even if you never got its reply.
 
-To correct a fact, withdraw the wrong one and record the right one:
+To correct a fact, withdraw the wrong one, and put the right one in the same request's `record`:
 
-    {"op":"withdraw","facts":[{"player":"ann","stat":"level","value":800,"at":"2026-05-20T12:00:00Z"}]}
-    {"op":"record","facts":[{"player":"ann","stat":"level","value":8,"at":"2026-05-20T12:00:00Z"}]}
+    {"op":"withdraw","facts":[{"player":"ann","stat":"level","value":800,"at":"2026-05-20T12:00:00Z"}],"record":[{"player":"ann","stat":"level","value":8,"at":"2026-05-20T12:00:00Z"}]}
 
-The first gets `{"reply":"withdrawn","count":1}`. They're saved separately, so a player who calls in
-between is judged with neither fact.
+That withdraws and then records, as one step, and gets `{"reply":"withdrawn","count":1}`. The count
+is of the withdrawal alone. A fact in both lists ends up stored, so a repeat counts it. Don't use
+two requests, since a player who calls between them is judged with neither fact, and keeps any gift
+that they begin.
 
 **Resending an old batch brings the wrong fact back,** since a withdrawn fact is recorded like any
 new one. Take it out of every queue or log that might be sent again, and wait for any `record` that
@@ -191,12 +192,13 @@ nothing changed. After `unavailable` or no reply, a write may have been saved, s
 `history_full`. That error also has `players`, which lists just those players, once each, in order
 of id. Send the batch again without their facts. A fact that's already stored, or repeated within
 the batch, counts once. A withdrawn fact doesn't count, so withdrawing one makes room for another,
-such as a ban.
+such as a ban. For a `withdraw` with a `record`, the limit applies to the result. If that's refused,
+it withdraws nothing, so send it again with those players left out of both lists.
 
 **Limits.** Names are 1 to 64 printable ASCII characters with no spaces. A mailing has a subject of
 up to 256 bytes, a body of up to 4,096, up to 8 conditions, and 1 to 64 items with counts up to
 10^12. There can be 1,000 mailings that aren't recalled, 100,000 facts for each player, 1,000 facts
-in a request, and 1 MiB in a line.
+in each list of a request, and 1 MiB in a line.
 
 ## What's proved
 A gift is *offered* to a player if it isn't recalled, its date has come, they haven't claimed from
@@ -233,7 +235,8 @@ Of each request (src/state.stet, src/inventory.stet and src/eligibility.stet):
   would take a player past 100,000. It then changes nothing, and names exactly those players, once
   each and in order.
 - **`withdraw`** removes every stored fact that it lists, and no other. Its count is how many fewer
-  facts are then stored. It changes no mailing, claim or settled group.
+  facts are then stored. It changes no mailing, claim or settled group. It then stores its `record`
+  just as that request would, and if that's refused, nothing changes.
 - **`login`** shows the unconfirmed claim, and exactly the gifts that are offered to the player and
   have something left, each with its group and just what's left. Its pages are in order, and skip
   and repeat nothing.
@@ -262,6 +265,7 @@ Of who may do what (src/access.stet, src/talk.stet, src/commands.stet and src/ma
 - A request runs only on a connection that has signed in, and only in its token's role.
 - Only staff post, recall and list. Only game servers record, withdraw, log in, collect and confirm.
 - A request runs with its own fields, and a login with the server's time, in whole milliseconds.
+- A request makes at most one change, or else reads one version of the data.
 - A write from the right role always reaches the store, and gets `ok`, a count or a claim only after
   the store has said that it's saved.
 
@@ -285,7 +289,8 @@ passing that check. That ids differ between players rests on the library.
 - The JSON of requests and replies, the limits on their sizes, and that a recall makes room for
   another mailing.
 - That a refused batch fits once the named players' facts are left out.
-- That a withdrawal makes room in a full history, and that its times match in any time zone.
+- That a withdrawal makes room in a full history, even for its own `record`, and that its times
+  match in any time zone.
 - That a `null` is refused in every field but `after` (src/protocol.tests).
 - What `list` returns.
 - That `collect` isn't given an earlier time than `login`, so that a gift can be collected as soon
@@ -293,8 +298,9 @@ passing that check. That ids differ between players rests on the library.
 - That each variable's tokens get that variable's role, and that a valid token is accepted.
 - That a game server's replies don't give away a mailing before its date, and that wrong tokens get
   the same reply whatever they resemble. How long a reply takes isn't tested.
-- That acknowledged writes survive crashes and disk faults, that a batch or a withdrawal is saved
-  whole or not at all, and that game servers can race (src/main.tests).
+- That acknowledged writes survive crashes and disk faults, that a batch or a correction is saved
+  whole or not at all, that nobody is judged on half of one, and that game servers can race
+  (src/main.tests and test/corrections.py).
 - That data from before measures, exclusions, groups and withdrawals keeps its meaning
   (test/old_data.py), and that the stats in older data are all found (test/old_stats.py).
 - That the later start above refuses to run without its data (test/restarting.py).

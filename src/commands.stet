@@ -5,8 +5,8 @@ import server/saved_state
 import server/store
 import ./access { Caller }
 import ./protocol {
-  Collection, Confirmation, error_reply, history_full_reply, Reply, Request, unknown_stat_reply,
-  Withdrawn,
+  Collection, Confirmation, Correction, error_reply, history_full_reply, Reply, Request,
+  unknown_stat_reply, Withdrawn,
 }
 import ./refusal { HistoryFull, Refusal, UnknownStats }
 import ./state { Claim, database, State }
@@ -41,10 +41,11 @@ pub fn respond(caller: Caller, request: Request) -> Reply {
   }
 
   claim before State.record_all(_, reports, max_facts) {
-    caller.role is :game_server
-      and request is :record(sent)
-      and reports == sent.facts
-      and max_facts == 100_000
+    caller.role is :game_server and max_facts == 100_000 and match request {
+      :record(sent) => reports == sent.facts
+      :withdraw(sent) => reports == sent.record
+      else => false
+    }
   }
 
   claim before State.withdraw_all(_, reports) {
@@ -141,8 +142,8 @@ fn run(caller: Caller, request: Request) -> Reply {
       database.change(rules.no_caller(), (state, _) => state.record_all(batch.facts))
       :ok
     }
-    :withdraw(batch) => {
-      count = database.change(rules.no_caller(), (state, _) => state.withdraw_all(batch.facts))
+    :withdraw(Correction { facts, record }) => {
+      count = database.change(rules.no_caller(), (state, _) => state.correct(facts, record))
       :withdrawn(Withdrawn { count })
     }
     :login(login) => {

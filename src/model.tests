@@ -44,6 +44,7 @@ type Step =
   | record(Events)
   | withdraw(Events)
   | withdraw_recent(Few)  // Generated events seldom match stored ones.
+  | correct(Few, Events)  // withdraws that many recent events, and records these
   | collect(Player, Gift, Bag, Key?)
   | confirm(Player)
   | confirm_again(Player)
@@ -281,6 +282,27 @@ fn withdraw(edit state: State, edit model: Model, events: [Event]) {
   model.events.retain(event => not events.has(event))
 }
 
+// A refused correction is sent again without the named players, in either list.
+fn correct(edit state: State, edit model: Model, wrong: [Event], right: [Event]) {
+  kept = model.events.filter(event => not wrong.has(event))
+  players = Model { ..model, events: kept }.overfilled(right)
+  (withdrawn, recorded) = (wrong.map(it => it.report()), right.map(it => it.report()))
+  if not players.is_empty() {
+    expect state.correct(withdrawn, recorded, model.max_facts) fails HistoryFull { players }
+    return correct(
+      edit state,
+      edit model,
+      wrong.filter(event => not players.has(event.player.name)),
+      right.filter(event => not players.has(event.player.name)),
+    )
+  }
+
+  count = Set.of(model.events.filter(event => wrong.has(event))).size
+  expect state.correct(withdrawn, recorded, model.max_facts) == count
+  model.events = kept + right
+  model.ever_recorded.extend(right.map(event => event.stat))
+}
+
 fn take_step(edit state: State, edit model: Model, step: Step, new_id: Str) {
   match step {
     :post(gift, offer) => post(edit state, edit model, gift.name, offer)
@@ -296,6 +318,8 @@ fn take_step(edit state: State, edit model: Model, step: Step, new_id: Str) {
     :record(events) => record(edit state, edit model, events)
     :withdraw(events) => withdraw(edit state, edit model, events)
     :withdraw_recent(count) => withdraw(edit state, edit model, copy model.events.last_items(count))
+    :correct(count, events) =>
+      correct(edit state, edit model, copy model.events.last_items(count), events)
     :collect(player, gift, bag, key) => {
       now = Moment.from_seconds(model.now)
       expected = outcome(() => model.collect(player, gift.name, bag, new_id, key).real())
@@ -444,4 +468,14 @@ test "they agree on the room that withdrawals make" (batches: List<Events>, max_
     record(edit state, edit model, events)
     withdraw(edit state, edit model, events.first_items(1) + model.events.first_items(1))
   }
+}
+
+test "they agree on who a correction would overfill" (batches: List<Events>, max_facts: Few) {
+  var state = State.new(), model = Model { max_facts }
+  for events in batches {
+    correct(edit state, edit model, events.first_items(1) + model.events.first_items(2), events)
+  }
+
+  // Nothing was withdrawn or recorded that the model doesn't know of.
+  withdraw(edit state, edit model, batches.flat_map(events => events))
 }

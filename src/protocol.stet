@@ -23,7 +23,7 @@ pub type Request =
   | recall(Recall)
   | list(Page)
   | record(Batch)
-  | withdraw(Batch)
+  | withdraw(Correction)
   | login(Login)
   | collect(Collection)
   | confirm(Confirmation)
@@ -35,6 +35,7 @@ type Reports = List<Report> where it.size <= 1_000, "must have at most 1000 fact
 pub data Recall { id: MailingId }
 pub data Page { after: MailingId? = none }
 pub data Batch { facts: Reports }
+pub data Correction { facts: Reports, record: Reports = [] }
 pub data Login { player: PlayerId, after: MailingId? = none }
 pub data Confirmation { player: PlayerId, id: ClaimId }
 

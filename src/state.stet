@@ -332,6 +332,39 @@ fn State.overfilled_by(self, new_keys: [FactKey], max_facts: Size) -> List<Playe
   players
 }
 
+// Withdraws and then records, as one step. Returns how many facts it withdrew.
+pub fn State.correct(
+  edit self,
+  wrong: [Report],
+  right: [Report],
+  max_facts: Size = max_facts_per_player,
+) -> Int {
+  claim if succeeds {
+    every player: PlayerId, fact: Fact {
+      @knows(player, fact)
+        == ((any report in right { tells(report, player, fact) })
+          or ((old self).knows(player, fact)
+            and not any report in wrong { tells(report, player, fact) }))
+    }
+  }
+
+  // The count is the withdrawal's alone, and only the recording can be refused.
+  claim if succeeds {
+    any State.withdraw_all(_, _) returned removed { result == removed }
+  }
+
+  claim succeeds == (State.record_all returned _)
+
+  claim if fails { identical(self, old self) }
+  claim identical(self, State { ..old self, facts: @facts, corrected: @corrected, stats: @stats })
+
+  var draft = copy self
+  count = draft.withdraw_all(wrong)
+  draft.record_all(right, max_facts)
+  self = draft
+  count
+}
+
 // Returns how many facts it removed. Claims that were already made stand, as they do in a recall.
 pub fn State.withdraw_all(edit self, reports: [Report]) -> Int {
   // Each listed fact is gone, for its own player, and every other is as it was.

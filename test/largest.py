@@ -33,6 +33,9 @@ with server():
         for i in range(MAILINGS):
             staff.do("post", id=name(i), **gift)
     assert staff.call("post", id="more", **gift)["code"] == "too_many_open"
+    typos = [{"stat": name(i), "exclude": True} for i in range(8)]
+    refused = staff.call("post", id="more", **gift | {"conditions": typos})
+    assert (refused["code"], refused["stats"]) == ("unknown_stat", [name(i) for i in range(8)])
     with timed("listing a page"):
         assert len(staff.call("list")["mailings"]) == 50
 
@@ -55,7 +58,8 @@ with server():
     stacks = {name(i): {"stack_size": 1} for i in range(10_000)}
     inventory = {"free_slots": 2**63 - 1, "stacks": stacks}
     with timed("claiming the largest gift"):
-        claim = game.call("collect", player=player, mailing=name(0), inventory=inventory)
+        claim = game.call("collect", player=player, mailing=name(0), inventory=inventory,
+                          key=name("key"))
     assert claim["items"] == items
     game.do("confirm", player=player, id=claim["id"])
 
@@ -91,6 +95,10 @@ with server():
     game.do("record", facts=crowd)
     with timed("withdrawing a fact from each of the most players"):
         withdraw(crowd)
+    with timed("the largest correction of a full history, and back"):
+        for wrong, right in [(range(1_000), range(-1_000, 0)), (range(-1_000, 0), range(1_000))]:
+            reply = game.call("withdraw", facts=facts(wrong), record=facts(right))
+            assert reply == {"reply": "withdrawn", "count": 1_000}, reply
     with timed("withdrawing the longest history"):
         for first in range(0, FACTS, 1_000):
             withdraw(facts(range(first, first + 1_000)))
