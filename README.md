@@ -304,6 +304,7 @@ passing that check. That ids differ between players rests on the library.
 - That data from before measures, exclusions, groups and withdrawals keeps its meaning
   (test/old_data.py), and that the stats in older data are all found (test/old_stats.py).
 - That the later start above refuses to run without its data (test/restarting.py).
+- That the memory setting below serves full histories (test/memory.py).
 - Whole sequences of requests, against a plain model (src/model.tests).
 - The largest requests (test/largest.py), full histories (test/full_histories.py), and two million
   players (slow/millions.py).
@@ -314,10 +315,22 @@ With two million players of two facts each, on four cores shared with the client
 
 Longer histories cost more, since a login or a collection reads all of the player's facts. That
 takes about 2 ms for each 10,000 facts, and other writes wait while a collection reads. At the limit
-of 100,000 facts, each login in progress holds about 8 MB, and one can take 2 s if 1,000 mailings
-with eight conditions each are open, or 5 s if those all use `latest` or `total`.
+of 100,000 facts, a login can take 2 s if 1,000 mailings with eight conditions each are open, or 5 s
+if those all use `latest` or `total`.
 
 Recalled mailings cost a login nothing, which was measured with 21,000 in one group. An open one
 with a `latest`, a `total` or an exclusion costs about 2 µs more if the player doesn't qualify,
 since they may have claimed from it before. For a player who has ever had a fact withdrawn, that
 goes for every open mailing. Withdrawing 1,000 facts takes about 20 ms.
+
+The first start on an older build's data takes about a second for each million facts.
+
+## Memory
+On a full history, each login or collection in progress holds about 35 MB if the player's and the
+stats' names are 64 characters long, and about 10 MB if they're short. That's on top of what the
+server itself holds. One that doesn't fit closes its connection with no reply, as it does in 64 MB.
+
+**`STET_MEMORY=256M` serves any full history,** even beside 1,000 of the largest mailings. By hand,
+it also served 99 logins at once on full histories, with ten million facts stored. Recalled mailings
+stay in memory, at up to 20 KB each, so allow more if you have thousands. Without the setting, the
+limit is the container's memory, or the machine's.
