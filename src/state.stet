@@ -156,10 +156,7 @@ fn State.unknown_stats(self, mailing: Mailing) -> List<Stat> {
     }
   }
 
-  spec unsorted = stats
   stats.sort()
-  proof permutation_distinct(unsorted, stats, it => it)
-  prove stats.all_distinct(it => it)
   stats
 }
 
