@@ -130,10 +130,9 @@ pub proof fn a_typo_gives_nothing_away(history: [Fact], mailing: Mailing, condit
 
   claim if not condition.needs_recorded_stat() { not qualifies(history, mailing) }
 
-  // Any other condition that isn't an exclusion may be posted before its event.
-  claim if not condition.exclude {
-    condition.needs_recorded_stat() == meets(history, condition, mailing.as_of)
-  }
+  // Just these are checked, so any other condition may be posted before its event.
+  claim condition.needs_recorded_stat()
+    == (condition.exclude or meets(history, condition, mailing.as_of))
 }
 
 // Nothing that a player does after the date wins them a gift or costs them one, and nor does the
