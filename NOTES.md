@@ -51,7 +51,8 @@ None.
   every gift that needs one, and a new ban can't exclude them. A login or a collection reads all of
   the player's facts, at the cost that README.md gives.
 - The server starts on whatever data it finds, even an older backup or a log that has lost its end.
-  Claims that it has forgotten can then be granted again, and no longer settle their groups or use up their keys.
+  Claims that it has forgotten can then be granted again, and no longer settle their groups or
+  use up their keys.
 - Times are kept to the microsecond, and finer digits are dropped.
 - A mailing's id can never be used for a different one, even after a recall.
 - A mailing opens at the first whole millisecond that isn't before its date, for `login` and

@@ -177,9 +177,9 @@ shows it, and `collect` returns it whatever mailing or inventory is sent. So a g
 
 **Keys.** A key is a name that the game server makes up. Use random ones, since all game servers
 share a player's keys. A key is used, for that player and for good, once a `collect` with it is
-answered with a claim, new or repeated. A refusal doesn't use it, so a late copy of a refused request
-may still make a claim. An unconfirmed claim is returned whatever the key. Otherwise a used key gets
-`key_used` and changes nothing, whatever the mailing or inventory.
+answered with a claim, new or repeated. A refusal doesn't use it, so a late copy of a refused
+request may still make a claim. An unconfirmed claim is returned whatever the key. Otherwise a used
+key gets `key_used` and changes nothing, whatever the mailing or inventory.
 
 Without a key, a copy that arrives after its claim was confirmed makes a new claim on the leftovers,
 for slots that may have been filled since.
@@ -222,7 +222,8 @@ Of every change that the server can save (src/safeguards.stet):
 - A stat counts as recorded only once a fact about it is stored, and each new fact's stat does.
   Finding the stats of an older build's facts is only tested.
 
-The rules behind all but the last two are also checked as the server runs, before each change is saved.
+The rules behind all but the last two are also checked as the server runs, before each change is
+saved.
 
 Of each request (src/state.stet, src/inventory.stet and src/eligibility.stet):
 - **`post`** succeeds only if the mailing is then open just as it was given, with its items in that
@@ -256,7 +257,7 @@ Of each request (src/state.stet, src/inventory.stet and src/eligibility.stet):
 - Who qualifies is just as the measures and exclusions above say. A total can't overflow, and counts
   each stored fact once.
 - If a condition is one that `unknown_stat` doesn't check, nobody qualifies without a fact about its
-  stat. So a typo there can hold a gift back, but never gives it away.
+  stat. So an unrecorded stat there can hold a gift back, but never gives it away.
 - Neither the order of the facts, nor those dated after a mailing's date, make a difference to who
   qualifies. Adding facts disqualifies nobody from a mailing whose conditions use only `any` and
   exclude nobody.
@@ -332,5 +333,5 @@ server itself holds. One that doesn't fit closes its connection with no reply, a
 
 **`STET_MEMORY=256M` serves any full history,** even beside 1,000 of the largest mailings. By hand,
 it also served 99 logins at once on full histories, with ten million facts stored. Recalled mailings
-stay in memory, at up to 20 KB each, so allow more if you have thousands. Without the setting, the
-limit is the container's memory, or the machine's.
+stay in memory, at up to about 15 KB each, so allow more if you have thousands. Without the setting,
+the limit is the container's memory, or the machine's.

@@ -77,3 +77,7 @@ These add to the seven above. Each was seen. None breaks a stated rule, but each
 14. **A full history can need more than README.md's 8 MB.** With 64-character names and
     `STET_MEMORY=64M`, that player's `login` and `collect` closed the connection with no reply. The
     log said that each held 14 MB and had asked for 14 more. With 128M they worked.
+
+## Since then
+The ticket "Stop typos, late retries and corrections from giving gifts away" dealt with gaps 3, 6, 8,
+10 and 14, and made gap 2 a rule. The others are as described above.

@@ -9,7 +9,8 @@ from harness import GAME_TOKEN, STAFF_TOKEN, Client, server
 
 INVENTORY = {"free_slots": 1, "stacks": {"potion": {"stack_size": 10}}}
 LEVEL = {"player": "cy", "stat": "level", "value": 8, "at": "2026-05-20T12:00:00Z"}
-BANS = [LEVEL | {"stat": "banned", "value": 1, "at": f"2026-05-{day}T12:00:00Z"} for day in [19, 20]]
+BANS = [LEVEL | {"stat": "banned", "value": 1, "at": f"2026-05-{day}T12:00:00Z"}
+        for day in [19, 20]]
 
 
 def swap_bans():

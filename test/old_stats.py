@@ -1,8 +1,8 @@
 #!/usr/bin/env python3
 """Starts the server on data that was saved before it kept a table of stats.
 
-The build at commit aef34f3 wrote support/data_before_stats.zip. Ann and Cy are at level 8, and Cy is
-banned. Bo has 10,000 sessions, so the survey doesn't reach that ban in its first change. The
+The build at commit aef34f3 wrote support/data_before_stats.zip. Ann and Cy are at level 8, and Cy
+is banned. Bo has 10,000 sessions, so the survey doesn't reach that ban in its first change. The
 mailing "typo" excludes by the stat "baned".
 """
 import os

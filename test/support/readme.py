@@ -8,9 +8,8 @@ with open(os.path.join(os.path.dirname(__file__), "..", "..", "README.md")) as f
 
 def starts():
     """Returns the variables that each command to start the server sets, in the order given."""
-    commands = [line for line in TEXT.splitlines() if line.startswith("    ") and "tmp/main" in line]
-    return [dict(word.split("=") for word in command.partition("tmp/main")[0].split())
-            for command in commands]
+    settings = re.findall(r"^    (.*)tmp/main", TEXT, re.MULTILINE)
+    return [dict(word.split("=") for word in words.split()) for words in settings]
 
 
 def memory_settings():
