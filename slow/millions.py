@@ -7,12 +7,12 @@ import multiprocessing
 import os
 import sys
 
-sys.path.insert(0, os.path.join(os.path.dirname(__file__), "..", "test", "support"))
-from harness import GAME_TOKEN, STAFF_TOKEN, Client, server, timed
+sys.path.insert(0, os.path.join(os.path.dirname(__file__), "..", "test"))
+from support.harness import Game, Staff, server, timed
+from support.samples import fact, inventory
 
 PLAYERS, CALLERS, GAME_SERVERS = 2_000_000, 100_000, 32
 BEFORE, DATE, AFTER = "2020-01-01T00:00:00Z", "2020-06-01T00:00:00Z", "2020-07-01T00:00:00Z"
-INVENTORY = {"free_slots": 2, "stacks": {"potion": {"stack_size": 10}}}
 
 
 def player(number):
@@ -22,10 +22,10 @@ def player(number):
 
 def record_histories(share):
     """Even-numbered players reach level 30 by the date, and the others just miss it."""
-    game = Client(GAME_TOKEN)
+    game = Game()
     for first in range(share * 500, PLAYERS, GAME_SERVERS * 500):
-        game.do("record", facts=[
-            {"player": player(number), "stat": "level", "value": value, "at": at}
+        game.record([
+            fact(player(number), "level", value, at)
             for number in range(first, first + 500)
             for value, at in [(1, BEFORE), (30, AFTER if number % 2 else DATE)]
         ])
@@ -36,21 +36,21 @@ def callers(share):
 
 
 def log_in(share, potions):
-    game = Client(GAME_TOKEN)
+    game = Game()
     for number in callers(share):
-        found = [mail["items"] for mail in game.call("login", player=player(number))["mail"]]
+        found = [mail["items"] for mail in game.login(player(number))["mail"]]
         assert found == ([] if number % 2 else [{"potion": potions}]), (number, found)
 
 
 def collect(share):
-    game = Client(GAME_TOKEN)
+    game = Game()
     for number in callers(share):
-        claim = game.call("collect", player=player(number), mailing="gift", inventory=INVENTORY)
+        claim = game.collect(player(number), "gift", inventory(free_slots=2))
         if number % 2:
             assert claim["code"] == "no_such_mail", claim
         else:
             assert claim["items"] == {"potion": 20}, claim
-            game.do("confirm", player=player(number), id=claim["id"])
+            game.confirm(player(number), claim)
 
 
 def on_every_game_server(what, work, *arguments):
@@ -61,11 +61,9 @@ def on_every_game_server(what, work, *arguments):
 if __name__ == "__main__":
     with server() as process:
         on_every_game_server(f"recording {2 * PLAYERS} facts", record_histories)
-        staff = Client(STAFF_TOKEN)
-        conditions = [{"stat": "level", "at_least": 30}]
+        staff = Staff()
         with timed("posting the gift"):
-            staff.do("post", id="gift", subject="Sorry", items={"potion": 25}, as_of=DATE,
-                     conditions=conditions)
+            staff.post("gift", {"stat": "level", "at_least": 30}, as_of=DATE)
         on_every_game_server(f"{CALLERS} logins", log_in, 25)
         on_every_game_server(f"{CALLERS} collections, half of them confirmed", collect)
         with open(f"/proc/{process.pid}/status") as status:

@@ -1,118 +1,102 @@
 #!/usr/bin/env python3
-"""Fills histories to the real limit, and checks which players a refused batch names, and
-that a withdrawal makes room, even for its own `record`."""
-import os
-import sys
+"""Fills histories to the real limit. Each scenario has a server with data of its own."""
+from support.harness import Game, Staff, server
+from support.samples import MAX_FACTS, NEVER_BANNED, fact
 
-sys.path.insert(0, os.path.join(os.path.dirname(__file__), "support"))
-from harness import GAME_TOKEN, STAFF_TOKEN, Client, server
-
-DATE, MAY = "2026-06-01T00:00:00Z", "2026-05-20T00:00:00Z"
-LIMIT = 100_000
+BAN = fact("max", "banned", 1)
 
 
-def fact(player, value, stat="xp", at=MAY):
-    return {"player": player, "stat": stat, "value": value, "at": at}
+def session(player, number):
+    return fact(player, "session", number)
 
 
-def noon(day):
-    return f"2026-{day}T12:00:00Z"
+def fill_history(game, player, size=MAX_FACTS):
+    """Gives the player the sessions from 0 to size - 1."""
+    game.record([session(player, number) for number in range(size)])
 
 
-def refused_players(game, facts):
-    reply = game.call("record", facts=facts)
+def overfilled_players(reply):
     assert reply.get("code") == "history_full" and "players" in reply, reply
     return reply["players"]
 
 
-def mail_ids(game, player):
-    return [mail["id"] for mail in game.call("login", player=player)["mail"]]
+def post_gift_for_the_unbanned(staff, game):
+    game.record([fact("zed", "banned", 0)])  # so that a mailing can exclude by this stat
+    staff.post("clean", NEVER_BANNED)
 
 
-with server():
-    staff, game = Client(STAFF_TOKEN), Client(GAME_TOKEN)
-    staff.do("post", id="cup", subject="s", items={"gem": 500}, as_of=DATE,
-             conditions=[{"stat": "rank", "at_most": 100}])
-    staff.do("post", id="entrant", subject="s", items={"badge": 1}, as_of=DATE,
-             conditions=[{"stat": "rank"}])
-    for player, size in [("zed", LIMIT), ("max", LIMIT - 1), ("pat", LIMIT - 1)]:
-        for first in range(0, size, 1_000):
-            values = range(first, min(first + 1_000, size))
-            game.do("record", facts=[fact(player, value) for value in values])
+def a_refused_batch_names_the_players_it_would_overfill(staff, game):
+    staff.post("cup", {"stat": "rank", "at_most": 100})
+    staff.post("entrant", {"stat": "rank"})
+    for player, size in [("zed", MAX_FACTS), ("max", MAX_FACTS - 1), ("pat", MAX_FACTS - 1)]:
+        fill_history(game, player, size)
 
     batch = [
-        fact("zed", -1),
-        fact("cy", 3, stat="rank"),
-        fact("max", -1),
-        fact("max", -2),
-        fact("pat", -1),
-        fact("pat", -1),
-        fact("zed", -2),
+        session("zed", -1),
+        fact("cy", "rank", 3),
+        session("max", -1),
+        session("max", -2),
+        session("pat", -1),
+        session("pat", -1),
+        session("zed", -2),
     ]
-    assert refused_players(game, batch) == ["max", "zed"]
-    assert mail_ids(game, "cy") == []
+    assert overfilled_players(game.call("record", facts=batch)) == ["max", "zed"]
+    assert game.mail_ids("cy") == []
 
-    game.do("record", facts=[it for it in batch if it["player"] not in ("max", "zed")])
-    assert mail_ids(game, "cy") == ["cup", "entrant"]
+    game.record([it for it in batch if it["player"] not in ("max", "zed")])
+    assert game.mail_ids("cy") == ["cup", "entrant"]
 
     # Max still has room for one, since the refused batch stored neither of his.
-    game.do("record", facts=[fact("zed", 0), fact("max", -3)])
-    assert refused_players(game, [fact("zed", 0), fact("pat", -2)]) == ["pat"]
+    game.record([session("zed", 0), session("max", -3)])
+    refused = game.call("record", facts=[session("zed", 0), session("pat", -2)])
+    assert overfilled_players(refused) == ["pat"]
 
     # No other error has `players`.
     assert list(staff.call("recall", id="other")) == ["reply", "code", "message"]
 
-# A withdrawal makes room for a ban. Ann starts as the withdrawals in src/main.tests leave her.
-os.mkdir("withdrawing")
-os.chdir("withdrawing")
-with server():
-    staff, game = Client(STAFF_TOKEN), Client(GAME_TOKEN)
-    game.do("record", facts=[fact("zed", 0, "banned")])
-    for mailing, condition in [
-        ("vet", {"stat": "level", "at_least": 60}),
-        ("new", {"stat": "level", "measure": "latest", "at_most": 9}),
-        ("exact", {"stat": "points", "measure": "total", "at_least": 110, "at_most": 110}),
-        ("clean", {"stat": "banned", "at_least": 1, "exclude": True}),
-    ]:
-        staff.do("post", id=mailing, subject="s", items={"potion": 25}, as_of=DATE,
-                 conditions=[condition])
-    points = fact("ann", 60, "points", noon("05-11"))
-    game.do("record", facts=[
-        fact("ann", 8, "level", noon("05-01")), fact("ann", 50, "points", noon("05-10")), points,
-    ])
-    assert mail_ids(game, "ann") == ["clean", "exact", "new"]
 
-    sessions = [fact("max", value, "session", noon("05-02")) for value in range(1, LIMIT + 1)]
-    for first in range(0, LIMIT, 1_000):
-        game.do("record", facts=sessions[first:first + 1_000])
-    assert mail_ids(game, "max") == ["clean"]
-    ban = fact("max", 1, "banned", noon("05-25"))
-    assert refused_players(game, [ban]) == ["max"]
+def a_withdrawal_makes_room_for_a_ban(staff, game):
+    post_gift_for_the_unbanned(staff, game)
+    staff.post("vet", {"stat": "level", "at_least": 60})
+    staff.post("new", {"stat": "level", "measure": "latest", "at_most": 9})
+    staff.post("exact", {"stat": "points", "measure": "total", "at_least": 110, "at_most": 110})
 
-    assert game.call("withdraw", facts=[sessions[0], points]) == {"reply": "withdrawn", "count": 2}
-    assert mail_ids(game, "ann") == ["clean", "new"]
-    game.do("record", facts=[ban])
-    assert mail_ids(game, "max") == []
-    assert refused_players(game, [sessions[0]]) == ["max"]
+    # Ann's history is short. The request that makes room for Max also takes 60 of her 110 points.
+    points = fact("ann", "points", 60)
+    game.record([fact("ann", "level", 8), fact("ann", "points", 50), points])
+    assert game.mail_ids("ann") == ["clean", "exact", "new"]
 
-# The limit applies to the result of a correction, and a refused one changes nothing.
-os.mkdir("../correcting")
-os.chdir("../correcting")
-with server():
-    staff, game = Client(STAFF_TOKEN), Client(GAME_TOKEN)
-    gift = dict(subject="s", items={"potion": 25}, as_of=DATE)
-    game.do("record", facts=[fact("cy", 1, "banned")])
-    staff.do("post", id="clean", **gift,
-             conditions=[{"stat": "banned", "at_least": 1, "exclude": True}])
-    for first in range(0, LIMIT, 1_000):
-        game.do("record", facts=sessions[first:first + 1_000])
+    fill_history(game, "max")
+    assert game.mail_ids("max") == ["clean"]
+    assert overfilled_players(game.call("record", facts=[BAN])) == ["max"]
 
-    refused = game.call("withdraw", facts=[sessions[0]], record=[ban, fact("max", 1, "muted")])
-    assert (refused.get("code"), refused.get("players")) == ("history_full", ["max"]), refused
-    assert mail_ids(game, "max") == ["clean"]
-    quiet = staff.call("post", id="quiet", conditions=[{"stat": "muted", "exclude": True}], **gift)
+    game.withdraw([session("max", 0), points], count=2)
+    assert game.mail_ids("ann") == ["clean", "new"]
+    game.record([BAN])
+    assert game.mail_ids("max") == []
+    assert overfilled_players(game.call("record", facts=[session("max", 0)])) == ["max"]
+
+
+def the_limit_applies_to_the_result_of_a_correction(staff, game):
+    post_gift_for_the_unbanned(staff, game)
+    fill_history(game, "max")
+
+    # One that's refused withdraws nothing, and records no fact or stat.
+    too_many = [BAN, fact("max", "muted", 1)]
+    refused = game.call("withdraw", facts=[session("max", 0)], record=too_many)
+    assert overfilled_players(refused) == ["max"]
+    assert game.mail_ids("max") == ["clean"]
+    quiet = staff.try_to_post("quiet", {"stat": "muted", "exclude": True})
     assert quiet["code"] == "unknown_stat", quiet
 
-    reply = game.call("withdraw", facts=[sessions[0]], record=[ban])
-    assert reply == {"reply": "withdrawn", "count": 1}, reply
-    assert mail_ids(game, "max") == []
+    game.withdraw([session("max", 0)], record=[BAN], count=1)
+    assert game.mail_ids("max") == []
+
+
+for scenario in [
+    a_refused_batch_names_the_players_it_would_overfill,
+    a_withdrawal_makes_room_for_a_ban,
+    the_limit_applies_to_the_result_of_a_correction,
+]:
+    with server(DATA=scenario.__name__):
+        scenario(Staff(), Game())

@@ -1,33 +1,29 @@
 #!/usr/bin/env python3
 """Serves full histories of each shape, in the memory that README.md says is enough."""
 import concurrent.futures
-import os
-import sys
 
-sys.path.insert(0, os.path.join(os.path.dirname(__file__), "support"))
-import readme
-from harness import GAME_TOKEN, STAFF_TOKEN, Client, server
-
-DATE, FACTS, MAILINGS = "2026-06-01T00:00:00Z", 100_000, 1_000
-
-
-def name(value):
-    return str(value).rjust(64, "0")
-
+from support import readme
+from support.harness import Game, Staff, server
+from support.samples import (
+    DATE, LARGEST_ITEMS, MAX_COUNT, MAX_FACTS, MAX_MAILINGS, fact, long_name,
+)
 
 # Each player's stat for their nth fact. No history can be larger than the last.
-STATS = {"bo": lambda n: "xp", name("ann"): lambda n: name("xp"), name("cy"): name}
+STATS = {
+    "bo": lambda n: "xp",
+    long_name("ann"): lambda n: long_name("xp"),
+    long_name("cy"): long_name,
+}
 
-ITEMS = {name(i): 10**12 for i in range(64)}
-INVENTORY = {"free_slots": 64, "stacks": {item: {"stack_size": 10**12} for item in ITEMS}}
+ROOM_FOR_ALL = {"free_slots": 64, "stacks": {it: {"stack_size": MAX_COUNT} for it in LARGEST_ITEMS}}
 
 
 def log_in_and_collect(player, mailing):
-    game = Client(GAME_TOKEN)
-    assert len(game.call("login", player=player)["mail"]) == 50
-    claim = game.call("collect", player=player, mailing=mailing, inventory=INVENTORY)
-    assert claim["items"] == ITEMS, claim
-    game.do("confirm", player=player, id=claim["id"])
+    game = Game()
+    assert len(game.mail_ids(player)) == 50
+    claim = game.collect(player, mailing, ROOM_FOR_ALL)
+    assert claim["items"] == LARGEST_ITEMS, claim
+    game.confirm(player, claim)
 
 
 def serve_everyone_at_once(mailing):
@@ -40,17 +36,14 @@ assert len(readme.memory_settings()) == 1, "README.md should give one setting fo
 
 with server(STET_MEMORY=memory):
     # Mailings are kept in memory, so these are as many and as large as the limits allow.
-    staff, game = Client(STAFF_TOKEN), Client(GAME_TOKEN)
-    for i in range(MAILINGS):
-        staff.do("post", id=name(i), subject="s" * 256, body="b" * 4096, items=ITEMS, as_of=DATE,
-                 conditions=[{"stat": name("xp"), "at_least": 0}] * 8 if i >= 100 else [])
+    staff, game = Staff(), Game()
+    for i in range(MAX_MAILINGS):
+        conditions = [{"stat": long_name("xp"), "at_least": 0}] * 8 if i >= 100 else []
+        staff.post(long_name(i), *conditions, subject="s" * 256, body="b" * 4096,
+                   items=LARGEST_ITEMS)
     for player, stat in STATS.items():
-        for first in range(0, FACTS, 1_000):
-            game.do("record", facts=[
-                {"player": player, "stat": stat(n), "value": n - 2**63, "at": DATE}
-                for n in range(first, first + 1_000)
-            ])
-    serve_everyone_at_once(name(0))
+        game.record([fact(player, stat(n), n - 2**63, DATE) for n in range(MAX_FACTS)])
+    serve_everyone_at_once(long_name(0))
 
 with server(STET_MEMORY=memory, DATA_THERE="1"):
-    serve_everyone_at_once(name(1))
+    serve_everyone_at_once(long_name(1))

@@ -3,13 +3,11 @@
 saved claims, or else refuse to run and create nothing."""
 import glob
 import os
-import sys
 
-sys.path.insert(0, os.path.join(os.path.dirname(__file__), "support"))
-import readme
-from harness import GAME_TOKEN, STAFF_TOKEN, Client, server, start
+from support import readme
+from support.harness import Game, Staff, server, start
+from support.samples import fact
 
-INVENTORY = {"free_slots": 1, "stacks": {"potion": {"stack_size": 10}}}
 first_start, *later_starts = readme.starts()
 assert later_starts, "README.md doesn't say how to start the server again"
 
@@ -26,13 +24,10 @@ def expect_refusal(settings):
 
 
 with server(**first_start | {"DATA": "saved"}) as process:
-    staff, game = Client(STAFF_TOKEN), Client(GAME_TOKEN)
-    game.do("record", facts=[
-        {"player": "bo", "stat": "level", "value": 8, "at": "2026-05-20T12:00:00Z"},
-    ])
-    staff.do("post", id="clean", subject="s", items={"potion": 25}, as_of="2026-06-01T00:00:00Z",
-             conditions=[])
-    claim = game.call("collect", player="bo", mailing="clean", inventory=INVENTORY)
+    game = Game()
+    game.record([fact("bo", "level", 8)])
+    Staff().post("clean")
+    claim = game.collect("bo", "clean")
     process.terminate()
     assert process.wait() == 0
 
@@ -44,5 +39,5 @@ for later_start in later_starts:
     expect_refusal({name: value for name, value in later_start.items() if name != "DATA"})
 
     with server(**later_start | {"DATA": "saved"}):
-        mailbox = Client(GAME_TOKEN).call("login", player="bo")
+        mailbox = Game().login("bo")
         assert {"reply": "claim"} | mailbox["unconfirmed"] == claim, mailbox

@@ -5,6 +5,9 @@ import os
 import socket
 import subprocess
 import time
+import zipfile
+
+from . import samples
 
 STAFF_TOKEN = "staff-0123456789abcdef"
 GAME_TOKEN = "game-0123456789abcdef"
@@ -21,7 +24,7 @@ def start(**settings):
 
 @contextlib.contextmanager
 def server(**settings):
-    """Runs the server on the data in the current folder, and kills it afterward."""
+    """Runs the server, and kills it afterward. Its data is in `data`, unless DATA is given."""
     process = start(**settings)
     try:
         assert process.stdout.readline().startswith(b"listening"), "the server didn't start"
@@ -31,7 +34,15 @@ def server(**settings):
         process.wait()
 
 
+def unpack_data(archive):
+    """Fills `data` with what an older build saved, from an archive in this folder."""
+    with zipfile.ZipFile(os.path.join(os.path.dirname(__file__), archive)) as saved:
+        saved.extractall("data")
+
+
 class Client:
+    """A connection that has signed in. `call` returns any reply, and `do` expects `ok`."""
+
     def __init__(self, token):
         self.stream = socket.create_connection(("127.0.0.1", PORT), timeout=120).makefile("rwb")
         assert self.call("hello", token=token) == OK
@@ -47,6 +58,44 @@ class Client:
     def do(self, op, **fields):
         reply = self.call(op, **fields)
         assert reply == OK, reply
+
+
+class Staff(Client):
+    def __init__(self):
+        super().__init__(STAFF_TOKEN)
+
+    def post(self, id, *conditions, **fields):
+        self.do("post", **samples.gift(id, *conditions, **fields))
+
+    def try_to_post(self, id, *conditions, **fields):
+        return self.call("post", **samples.gift(id, *conditions, **fields))
+
+
+class Game(Client):
+    def __init__(self):
+        super().__init__(GAME_TOKEN)
+
+    def record(self, facts):
+        """Records any number of facts, in batches that are as large as the limit allows."""
+        for first in range(0, len(facts), samples.MAX_BATCH):
+            self.do("record", facts=facts[first:first + samples.MAX_BATCH])
+
+    def withdraw(self, facts, count, **fields):
+        """Withdraws the facts, and expects the reply to have this count."""
+        reply = self.call("withdraw", facts=facts, **fields)
+        assert reply == {"reply": "withdrawn", "count": count}, reply
+
+    def login(self, player, **fields):
+        return self.call("login", player=player, **fields)
+
+    def mail_ids(self, player, **fields):
+        return [mail["id"] for mail in self.login(player, **fields)["mail"]]
+
+    def collect(self, player, mailing, inventory=samples.inventory(), **fields):
+        return self.call("collect", player=player, mailing=mailing, inventory=inventory, **fields)
+
+    def confirm(self, player, claim):
+        self.do("confirm", player=player, id=claim["id"])
 
 
 @contextlib.contextmanager
