@@ -15,10 +15,10 @@ OK = {"reply": "ok"}
 PORT = int(os.environ["PORT"])
 
 
-def start(**settings):
+def start(port=PORT, **settings):
     """Starts the server with these extra environment variables."""
     tokens = {"STAFF_TOKENS": f"sam:{STAFF_TOKEN}", "GAME_TOKENS": f"eu1:{GAME_TOKEN}"}
-    command = [os.environ["PROGRAM"], "--listen", f"127.0.0.1:{PORT}"]
+    command = [os.environ["PROGRAM"], "--listen", f"127.0.0.1:{port}"]
     return subprocess.Popen(command, env=os.environ | tokens | settings, stdout=subprocess.PIPE)
 
 
@@ -41,11 +41,13 @@ def unpack_data(archive):
 
 
 class Client:
-    """A connection that has signed in. `call` returns any reply, and `do` expects `ok`."""
+    """A connection. `call` returns any reply, and `do` expects `ok`."""
 
-    def __init__(self, token):
+    def __init__(self):
         self.stream = socket.create_connection(("127.0.0.1", PORT), timeout=120).makefile("rwb")
-        assert self.call("hello", token=token) == OK
+
+    def is_closed(self):
+        return self.stream.readline() == b""
 
     def send(self, line):
         self.stream.write(line + b"\n")
@@ -62,7 +64,8 @@ class Client:
 
 class Staff(Client):
     def __init__(self):
-        super().__init__(STAFF_TOKEN)
+        super().__init__()
+        self.do("hello", token=STAFF_TOKEN)
 
     def post(self, id, *conditions, **fields):
         self.do("post", **samples.gift(id, *conditions, **fields))
@@ -73,7 +76,8 @@ class Staff(Client):
 
 class Game(Client):
     def __init__(self):
-        super().__init__(GAME_TOKEN)
+        super().__init__()
+        self.do("hello", token=GAME_TOKEN)
 
     def record(self, facts):
         """Records any number of facts, in batches that are as large as the limit allows."""
