@@ -5,10 +5,9 @@ import server/saved_state
 import server/store
 import ./access { Caller }
 import ./protocol {
-  Collection, Confirmation, Correction, error_reply, history_full_reply, Reply, Request,
-  unknown_stat_reply, Withdrawn,
+  Collection, Confirmation, Correction, error_reply, refusal_reply, Reply, Request, Withdrawn,
 }
-import ./refusal { HistoryFull, Refusal, UnknownStats }
+import ./refusal { Refusal }
 import ./state { Claim, database, State }
 
 // Finds the stats of the facts that an older build stored. It goes on from where it was stopped,
@@ -83,9 +82,7 @@ pub fn respond(caller: Caller, request: Request) -> Reply {
 
   run(caller, request) catch e {
     match e {
-      Refusal(refusal) => error_reply(refusal.name, refusal.message)
-      HistoryFull(full) => history_full_reply(full.players)
-      UnknownStats(unknown) => unknown_stat_reply(unknown.stats)
+      Refusal(refusal) => refusal_reply(refusal)
       error.Error(failure) => {
         Log.line("the store failed: {failure}")
         error_reply("unavailable", "this may or may not have been saved, so send it again later")

@@ -5,7 +5,7 @@ import ./inventory { Inventory, Stacking }
 import ./items { Items }
 import ./mailings { Condition, Mailing, Measure }
 import ./names { GroupId, RequestKey }
-import ./refusal { HistoryFull, Refusal, UnknownStats }
+import ./refusal { Refusal }
 import ./state { Claim, Mail, State }
 
 type Player = ann | anna | bo  // One name begins with another, so their keys are neighbors.
@@ -248,7 +248,7 @@ fn post(edit state: State, edit model: Model, id: Str, offer: Offer) {
   ) {
     expect state.post(offer.mailing(id)) fails Refusal.impossible
   } else if not model.unknown_stats(offer).is_empty() {
-    expect state.post(offer.mailing(id)) fails UnknownStats { stats: model.unknown_stats(offer) }
+    expect state.post(offer.mailing(id)) fails Refusal.unknown_stat(model.unknown_stats(offer))
   } else {
     state.post(offer.mailing(id))
     model.offers[id] = offer
@@ -262,7 +262,7 @@ fn record(edit state: State, edit model: Model, events: [Event]) {
     expect state.record_all(
       events.map(event => event.report()),
       model.max_facts,
-    ) fails HistoryFull { players }
+    ) fails Refusal.history_full(players)
   }
 
   others = events.filter(event => not players.has(event.player.name))
@@ -288,7 +288,7 @@ fn correct(edit state: State, edit model: Model, wrong: [Event], right: [Event])
   players = Model { ..model, events: kept }.overfilled(right)
   (withdrawn, recorded) = (wrong.map(it => it.report()), right.map(it => it.report()))
   if not players.is_empty() {
-    expect state.correct(withdrawn, recorded, model.max_facts) fails HistoryFull { players }
+    expect state.correct(withdrawn, recorded, model.max_facts) fails Refusal.history_full(players)
     return correct(
       edit state,
       edit model,

@@ -4,6 +4,7 @@ import ./history { Report }
 import ./inventory { Inventory }
 import ./mailings { Mailing }
 import ./names { ClaimId, MailingId, PlayerId, RequestKey, Stat }
+import ./refusal { Refusal }
 import ./state { Claim, Listing, Mailbox }
 
 // A connection's first line.
@@ -72,14 +73,11 @@ pub data Problem {
 
 pub fn error_reply(code: Str, message: Str) -> Reply { :error(Problem { code, message }) }
 
-pub fn history_full_reply(players: List<PlayerId>) -> Reply {
-  message = "this batch would take these players past the limit on facts, so none of it was saved"
-  :error(Problem { code: "history_full", message, players })
-}
-
-pub fn unknown_stat_reply(stats: List<Stat>) -> Reply {
-  message = "no fact about these stats has ever been recorded, so check their spelling"
-  :error(Problem { code: "unknown_stat", message, stats })
+pub fn refusal_reply(refusal: Refusal) -> Reply {
+  var problem = Problem { code: refusal.code, message: refusal.message }
+  if refusal is :history_full(players) { problem.players = players }
+  if refusal is :unknown_stat(stats) { problem.stats = stats }
+  :error(problem)
 }
 
 // Unknown fields are refused, since a misspelled condition would give a gift to the wrong players.

@@ -10,7 +10,7 @@ import ./inventory { Inventory }
 import ./items { comes_before, count_of, Items }
 import ./mailings { Mailing }
 import ./names { ClaimId, GroupId, MailingId, PlayerId, RequestKey, Stat }
-import ./refusal { HistoryFull, Refusal, UnknownStats }
+import ./refusal { Refusal }
 
 // A login reads all of a player's facts. This allows 27 a day for ten years.
 const max_facts_per_player = 100_000
@@ -109,7 +109,7 @@ pub fn State.post(edit self, mailing: Mailing) {
     none => if mailing.is_impossible() {
       fails Refusal.impossible
     } else if any stat: Stat { (old self).is_unknown(stat, mailing) } {
-      fails UnknownStats { .. }
+      fails Refusal.unknown_stat(_)
     } else if open_count >= 1_000 {
       fails Refusal.too_many_open
     } else {
@@ -118,7 +118,7 @@ pub fn State.post(edit self, mailing: Mailing) {
   }
 
   // The refusal names all of those stats and no others, once each and in order.
-  claim if fails UnknownStats { stats } {
+  claim if fails Refusal.unknown_stat(stats) {
     (every i in 1..stats.size { stats[i - 1] < stats[i] })
       and every stat: Stat { stats.has(stat) == (old self).is_unknown(stat, mailing) }
   }
@@ -135,7 +135,7 @@ pub fn State.post(edit self, mailing: Mailing) {
 
   if mailing.is_impossible() { fail Refusal.impossible }
   stats = @unknown_stats(mailing)
-  if not stats.is_empty() { fail UnknownStats { stats } }
+  if not stats.is_empty() { fail Refusal.unknown_stat(stats) }
   if @mailings.count_by(it => it.status, Status.open.name) >= max_open_mailings {
     fail Refusal.too_many_open
   }
@@ -221,7 +221,8 @@ pub fn State.record_all(edit self, reports: [Report], max_facts: Size = max_fact
   // A batch is refused just when it would take someone past the limit. The refusal names all of
   // those players and no others, once each and in order.
   claim fails == any player: PlayerId { (old self).is_overfilled(player, new_facts, max_facts) }
-  claim if fails HistoryFull { players } {
+  claim succeeds or fails Refusal.history_full(_)
+  claim if fails Refusal.history_full(players) {
     (every i in 1..players.size { players[i - 1] < players[i] }) and every player: PlayerId {
       players.has(player) == (old self).is_overfilled(player, new_facts, max_facts)
     }
@@ -233,7 +234,7 @@ pub fn State.record_all(edit self, reports: [Report], max_facts: Size = max_fact
   new_keys = @new_keys(reports)
   players = @overfilled_by(new_keys, max_facts)
   prove if not players.is_empty() { @is_overfilled(players[0], new_facts, max_facts) }
-  if not players.is_empty() { fail HistoryFull { players } }
+  if not players.is_empty() { fail Refusal.history_full(players) }
 
   for done, key in new_keys {
     invariant every other: FactKey {
@@ -351,6 +352,7 @@ pub fn State.correct(
   }
 
   claim succeeds == (State.record_all returned _)
+  claim succeeds or fails Refusal.history_full(_)
 
   claim if fails { identical(self, old self) }
   claim identical(self, State { ..old self, facts: @facts, corrected: @corrected, stats: @stats })

@@ -21,7 +21,7 @@ test "a full history takes repeats, but no new facts" {
   var state = State {}
   for value in 0..3 { state.record_all([level("ann", value, 0)], max_facts: 3) }
 
-  expect state.record_all([level("ann", 3, 0)], max_facts: 3) fails HistoryFull { players: ["ann"] }
+  expect state.record_all([level("ann", 3, 0)], max_facts: 3) fails Refusal.history_full(["ann"])
   state.record_all([level("ann", 2, 0)], max_facts: 3)
   state.record_all([level("bo", 3, 0)], max_facts: 3)
 }
@@ -50,13 +50,13 @@ test "a withdrawal makes room in a full history" {
 
   expect state.withdraw_all([level("ann", 0, 0)]) == 1
   state.record_all([level("ann", 3, 0)], max_facts: 3)
-  expect state.record_all([level("ann", 0, 0)], max_facts: 3) fails HistoryFull { players: ["ann"] }
+  expect state.record_all([level("ann", 0, 0)], max_facts: 3) fails Refusal.history_full(["ann"])
 }
 
 test "a stat is recorded with its first stored fact, and stays so if that's withdrawn" {
   var state = State {}
   ban = Report { ..level("ann", 1, 0), stat: "banned" }
-  expect state.record_all([level("ann", 1, 0), ban], max_facts: 1) fails HistoryFull { .. }
+  expect state.record_all([level("ann", 1, 0), ban], max_facts: 1) fails Refusal.history_full(_)
   expect state.withdraw_all([ban]) == 0
   expect state.stats.all().keys().is_empty()
 
@@ -112,7 +112,7 @@ test "a recall makes room for another mailing" {
   for n in 0..1_000 { state.post(for_everyone("m{n}")) }
 
   expect state.post(for_everyone("more")) fails Refusal.too_many_open
-  expect state.post(excluding("more", "baned")) fails UnknownStats { stats: ["baned"] }
+  expect state.post(excluding("more", "baned")) fails Refusal.unknown_stat(["baned"])
   state.post(for_everyone("m0"))
   state.recall("m0")
   state.post(for_everyone("more"))
