@@ -6,3 +6,8 @@ limits src/main.stet
   may read $BACKUP_SENT
   may edit $DATA, data
   nobody may use saved_state.Tx.skip_proof
+
+  // Only a connection's commands carry out a request, since they check the caller's role. Other
+  // modules may run the survey, and the store's own hooks.
+  only src/talk may use src/commands.stet
+  only src/commands may use src/state.stet except src/state.State.is_surveyed, src/state.State.survey_more, src/state.State.rules, src/state.MailingIndexes.add_keys

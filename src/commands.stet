@@ -10,21 +10,6 @@ import ./protocol {
 import ./refusal { Refusal }
 import ./state { Claim, database, State }
 
-// Finds the stats of the facts that an older build stored. It goes on from where it was stopped,
-// and once it has finished, it never writes again.
-pub fn survey_stats() {
-  claim if succeeds { last State.is_surveyed(_) returned true }
-
-  // It has no caller, so it may carry out no request.
-  claim State.post never called, State.recall never called, State.listing never called
-  claim State.record_all never called, State.withdraw_all never called
-  claim State.mailbox never called, State.collect never called, State.confirm never called
-
-  while not database.state().is_surveyed() {
-    database.change(rules.no_caller(), (state, _) => state.survey_more())
-  }
-}
-
 pub fn respond(caller: Caller, request: Request) -> Reply {
   // **Roles.** The state is reached only for the right role, and with what the request said.
   claim before State.post(_, mailing) {

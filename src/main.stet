@@ -11,12 +11,15 @@ import server/saved_state_disk
 import ./access { Tokens }
 import ./commands
 import ./state { database }
+import ./survey
 import ./talk
 
 // No request has a way to the data that skips a connection's token or its role.
 claim never uses commands.respond except [talk.handle_connection]
-claim never uses saved_state.Database.change except [commands.respond, commands.survey_stats]
-claim never uses saved_state.Database.state except [commands.respond, commands.survey_stats]
+
+// Nothing reaches the store but the survey and the listener, which has a claim of its own.
+claim never uses saved_state.Database.change except [survey.survey_stats, listen]
+claim never uses saved_state.Database.state except [survey.survey_stats, listen]
 
 data Options is cli.Cli {
   listen: net.Address,  // where staff and game servers connect
@@ -24,9 +27,17 @@ data Options is cli.Cli {
 
 fn serve(address: net.Address, tokens: Tokens) {
   // No request is judged before the stats of an older build's facts are known.
-  claim before talk.handle_connection(_, _) { commands.survey_stats returned _ }
+  claim before talk.handle_connection(_, _) { survey.survey_stats returned _ }
 
-  commands.survey_stats()
+  survey.survey_stats()
+  listen(address, tokens)
+}
+
+fn listen(address: net.Address, tokens: Tokens) {
+  // A connection reaches the store only through `respond`, which checks its role.
+  claim never uses saved_state.Database.change except [commands.respond]
+  claim never uses saved_state.Database.state except [commands.respond]
+
   has_listened = listener.serve(
     address.host,
     address.port,
