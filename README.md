@@ -205,7 +205,7 @@ A gift is *offered* to a player if it isn't recalled, its date has come, they ha
 another mailing of its group, and either their stored facts qualify them or they've claimed from it
 before.
 
-Of every change that the server can save (src/safeguards.stet):
+Of every change that the server can save (src/state/safeguards.stet):
 - A player's claims on a mailing never add up to more than it granted. What's left for them goes
   down only by what a new claim holds, and never goes back up. No claim is empty.
 - A claim keeps its id and contents until it's confirmed. Only a claim that was made can be
@@ -225,7 +225,7 @@ Of every change that the server can save (src/safeguards.stet):
 The rules behind all but the last two are also checked as the server runs, before each change is
 saved.
 
-Of each request (src/state.stet, src/inventory.stet and src/eligibility.stet):
+Of each request (src/state/, src/inventory.stet and src/eligibility.stet):
 - **`post`** succeeds only if the mailing is then open just as it was given, with its items in that
   order. A repost gets the answer that's listed above. A new mailing is refused just when a
   condition has an empty range, it has unknown stats, or 1,000 are open. `unknown_stat` names

@@ -1,0 +1,88 @@
+// Who is offered a gift, and how much of it is left for them. `login` and `collect` both go by
+// this.
+part of state
+
+// The mailing is open, its date has come, and the player hasn't chosen another of its group. Their
+// stored facts qualify them for it, or they've claimed from it and could have lost it since.
+spec fn State.offers(self, player: PlayerId, id: MailingId, now: Moment) -> Bool {
+  posted = @mailings.row(id) else return false
+  posted.status is :open
+    and posted.mailing.as_of <= now
+    and not @chose_another(player, id)
+    and (eligibility.qualifies(@stored_history(player), posted.mailing)
+      or (@claimed.row((player, id)) is not none
+        and (posted.mailing.can_be_lost() or @was_corrected(player))))
+}
+
+spec fn State.group_of(self, id: MailingId) -> GroupId? { (try @mailings.row(id)).mailing.group }
+
+spec fn State.chose_another(self, player: PlayerId, id: MailingId) -> Bool {
+  @group_of(id) is some(group)
+    and @chosen.row((player, group)) is some(chosen)
+    and chosen.mailing != id
+}
+
+// Returns the mailing, or none if it isn't on offer to this player.
+fn State.offered_to(self, player: PlayerId, id: MailingId, now: Moment) -> Mailing? {
+  claim (result is not none) == @offers(player, id, now)
+  claim if result is some(mailing) {
+    @mailings.row(id) is some(posted) and identical(mailing, posted.mailing)
+  }
+
+  posted = try @mailings.get(id)
+  history = @history_of(player)
+  is_corrected = @corrected.has(player)
+  if @is_offered(player, id, posted, history, is_corrected, now) { posted.mailing } else { none }
+}
+
+fn State.is_offered(
+  self,
+  player: PlayerId,
+  id: MailingId,
+  posted: Posted,
+  history: [Fact],
+  is_corrected: Bool,
+  now: Moment,
+) -> Bool {
+  proved require identical(@mailings.row(id), some(posted)) and @is_history_of(player, history)
+  proved require is_corrected == @was_corrected(player)
+  claim result == @offers(player, id, now)
+
+  proof @any_history_decides(player, history, posted.mailing)
+  if posted.status is :recalled or now < posted.mailing.as_of { return false }
+
+  // Whoever claimed from a mailing that can't be lost is still eligible, unless they've had a fact
+  // withdrawn. So most mailings need no lookup.
+  is_theirs = eligibility.is_eligible(history, posted.mailing)
+    or ((is_corrected or posted.mailing.can_be_lost()) and @claimed.has((player, id)))
+  if not is_theirs { return false }
+
+  group = posted.mailing.group else return true
+  chosen = @chosen.get((player, group)) else return true
+  chosen.mailing == id
+}
+
+// The order in which a player's facts were read makes no difference.
+proof fn State.any_history_decides(self, player: PlayerId, history: [Fact], mailing: Mailing) {
+  require @is_history_of(player, history)
+
+  claim eligibility.qualifies(history, mailing)
+    == eligibility.qualifies(@stored_history(player), mailing)
+
+  eligibility.later_facts_change_nothing(history, @stored_history(player), mailing)
+}
+
+// ## What's left
+
+spec fn State.left_of(self, player: PlayerId, id: MailingId, item: Text) -> Int {
+  granted = if @mailings.row(id) is some(posted) { count_of(posted.mailing.items, item) } else { 0 }
+  granted - if @claimed.row((player, id)) is some(total) { count_of(total.items, item) } else { 0 }
+}
+
+spec fn State.has_leftovers(self, player: PlayerId, id: MailingId) -> Bool {
+  any item: Text { @left_of(player, id, item) > 0 }
+}
+
+fn State.claimed_by(self, player: PlayerId, id: MailingId) -> Items {
+  @claimed.get((player, id))?.items else Map()
+}
