@@ -16,20 +16,20 @@ import ./refusal { Refusal }
 // Mailboxes and the list of mailings both come in pages.
 const page_size = 50
 
-// The whole of a fact is its key, so that reporting it twice stores it once.
-type FactKey = (PlayerId, Stat, Moment, Int)
+// The whole of a fact is its id, so that reporting it twice stores it once.
+type FactId = (PlayerId, Stat, Moment, Int)
 data Reported {}
 
 // Marks a stat that a stored fact has been about, even if that fact was withdrawn later.
 data Recorded {}
 
 // Older builds kept no table of stats, so the facts are read once to fill it. `after` holds the
-// last key that has been read.
-type Survey = after(FactKey?) | done
+// id of the last one that has been read.
+type Survey = after(FactId?) | done
 
 // Marks a player who has had a fact withdrawn. Only they can have claimed from a mailing that no
 // late fact could cost them, and yet not qualify for it.
-data Corrected {}
+data LostFact {}
 
 // A recalled mailing is kept, so that its id can't be used for another gift.
 pub type Status = open | recalled
@@ -57,18 +57,18 @@ data Used {}
 // The tables that grow with the number of players are on disk.
 pub type State {
   mailings: store.Table<MailingId, Posted, store.InMemory, MailingIndexes> = store.Table(),
-  facts: store.Table<FactKey, Reported, store.OnDisk> = store.Table(),
+  facts: store.Table<FactId, Reported, store.OnDisk> = store.Table(),
   claimed: store.Table<(PlayerId, MailingId), Claimed, store.OnDisk> = store.Table(),
   unconfirmed: store.Table<PlayerId, Claim, store.OnDisk> = store.Table(),
   confirmed: store.Table<(PlayerId, ClaimId), Claim, store.OnDisk> = store.Table(),
   chosen: store.Table<(PlayerId, GroupId), Chosen, store.OnDisk> = store.Table(),
-  corrected: store.Table<PlayerId, Corrected, store.OnDisk> = store.Table(),
+  lost_facts: store.Table<PlayerId, LostFact, store.OnDisk> = store.Table(),
   stats: store.Table<Stat, Recorded, store.OnDisk> = store.Table(),
   used_keys: store.Table<(PlayerId, RequestKey), Used, store.OnDisk> = store.Table(),
   survey: Survey = :after(none),
 }
 
-pub State is store.Tables
+pub State is store.Tables { lost_facts as "corrected" }  // the name that it was first saved under
 
 pub fn State.new() -> State { State {} }
 

@@ -261,7 +261,7 @@ test "no change can alter a mailing or undo a recall" {
 test "no change can remove a fact without marking its player, or remove that mark" {
   expect is_allowed(state => { _ = state.withdraw_all([level("ann", 1, 0)]) })
   expect not is_allowed(state => state.facts.remove(("ann", "level", Moment.epoch(), 1)))
-  expect not is_allowed(state => state.corrected.remove("ed"))
+  expect not is_allowed(state => state.lost_facts.remove("ed"))
 }
 
 test "no change can post a mailing that excludes by a stat that was never recorded" {

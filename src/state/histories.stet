@@ -4,7 +4,7 @@ part of state
 // A login reads all of a player's facts. This allows 27 a day for ten years.
 const max_facts_per_player = 100_000
 
-fn key_of(report: Report) -> FactKey { (report.player, report.stat, report.at, report.value) }
+fn fact_id(report: Report) -> FactId { (report.player, report.stat, report.at, report.value) }
 
 spec fn State.knows(self, player: PlayerId, fact: Fact) -> Bool {
   @facts.row((player, fact.stat, fact.at, fact.value)) is not none
@@ -17,8 +17,8 @@ spec fn tells(report: Report, player: PlayerId, fact: Fact) -> Bool {
 // ## Recording
 
 pub fn State.record_all(edit self, reports: [Report], max_facts: Size = max_facts_per_player) {
-  claim every key: FactKey {
-    if (old self).facts.row(key) is not none { @facts.row(key) is not none }
+  claim every id: FactId {
+    if (old self).facts.row(id) is not none { @facts.row(id) is not none }
   }
 
   // Every reported fact is stored, for its own player, and no other is.
@@ -46,64 +46,64 @@ pub fn State.record_all(edit self, reports: [Report], max_facts: Size = max_fact
   claim if fails { identical(self, old self) }
   claim identical(self, State { ..old self, facts: @facts, stats: @stats })
 
-  new_keys = @new_keys(reports)
-  players = @overfilled_by(new_keys, max_facts)
+  new_ids = @new_fact_ids(reports)
+  players = @overfilled_by(new_ids, max_facts)
   prove if not players.is_empty() { @is_overfilled(players[0], new_facts, max_facts) }
   if not players.is_empty() { fail Refusal.history_full(players) }
 
-  for done, key in new_keys {
-    invariant every other: FactKey {
+  for done, id in new_ids {
+    invariant every other: FactId {
       (@facts.row(other) is not none)
-        == ((old self).facts.row(other) is not none or new_keys[..done].has(other))
+        == ((old self).facts.row(other) is not none or new_ids[..done].has(other))
     }
 
-    @facts.insert(key, Reported {})
+    @facts.insert(id, Reported {})
   }
 
-  @add_stats_of(new_keys)
+  @add_stats_of(new_ids)
 }
 
-fn State.new_keys(self, reports: [Report]) -> List<FactKey> {
+fn State.new_fact_ids(self, reports: [Report]) -> List<FactId> {
   claim result == @unstored(reports)
-  claim every key: FactKey {
-    result.has(key) == (@facts.row(key) is none and any report in reports { key_of(report) == key })
+  claim every id: FactId {
+    result.has(id) == (@facts.row(id) is none and any report in reports { fact_id(report) == id })
   }
 
-  Set.of(reports.map(key_of)).keys().filter(key => not @facts.has(key))
+  Set.of(reports.map(fact_id)).keys().filter(id => not @facts.has(id))
 }
 
 // A fact counts once, however often it's repeated, and not at all if it's already stored.
-spec fn State.unstored(self, reports: [Report]) -> [FactKey] {
-  Set.of(reports.map(key_of)).keys().filter(key => @facts.row(key) is none)
+spec fn State.unstored(self, reports: [Report]) -> [FactId] {
+  Set.of(reports.map(fact_id)).keys().filter(id => @facts.row(id) is none)
 }
 
-fn State.overfilled_by(self, new_keys: [FactKey], max_facts: Size) -> List<PlayerId> {
+fn State.overfilled_by(self, new_ids: [FactId], max_facts: Size) -> List<PlayerId> {
   claim every player: PlayerId {
-    result.has(player) == @is_overfilled(player, new_keys, max_facts)
+    result.has(player) == @is_overfilled(player, new_ids, max_facts)
   }
 
   claim every i in 1..result.size { result[i - 1] < result[i] }
 
   var added = Map<PlayerId, Int>()
-  for done, key in new_keys {
+  for done, id in new_ids {
     invariant every player: PlayerId {
-      (added.get(player) else 0) == new_keys[..done].count(it => it.0 == player)
+      (added.get(player) else 0) == new_ids[..done].count(it => it.0 == player)
     }
 
     invariant every _, count in added { count > 0 }
 
-    added.increment(key.0)
+    added.increment(id.0)
   }
 
   prove every player: PlayerId {
-    (added.get(player) else 0) == new_keys.count(it => it.0 == player)
+    (added.get(player) else 0) == new_ids.count(it => it.0 == player)
   }
 
   var players = List<PlayerId>()
   for player, count in added {
     invariant players.all_distinct(it => it)
     invariant every it: PlayerId {
-      players.has(it) == (not _rest.has(it) and @is_overfilled(it, new_keys, max_facts))
+      players.has(it) == (not _rest.has(it) and @is_overfilled(it, new_ids, max_facts))
     }
 
     if @facts.count_under(player) + count > max_facts { players.push(player) }
@@ -116,8 +116,8 @@ fn State.overfilled_by(self, new_keys: [FactKey], max_facts: Size) -> List<Playe
   players
 }
 
-spec fn State.is_overfilled(self, player: PlayerId, new_keys: [FactKey], max_facts: Int) -> Bool {
-  added = new_keys.count(key => key.0 == player)
+spec fn State.is_overfilled(self, player: PlayerId, new_ids: [FactId], max_facts: Int) -> Bool {
+  added = new_ids.count(id => id.0 == player)
   added > 0 and @facts.count_in(:under(player)) + added > max_facts
 }
 
@@ -148,7 +148,7 @@ pub fn State.correct(
   claim succeeds or fails Refusal.history_full(_)
 
   claim if fails { identical(self, old self) }
-  claim identical(self, State { ..old self, facts: @facts, corrected: @corrected, stats: @stats })
+  claim identical(self, State { ..old self, facts: @facts, lost_facts: @lost_facts, stats: @stats })
 
   var draft = copy self
   count = draft.withdraw_all(wrong)
@@ -170,56 +170,58 @@ pub fn State.withdraw_all(edit self, reports: [Report]) -> Int {
   claim result == (old self).facts.count_in(:all) - @facts.count_in(:all)
 
   // Whoever lost a fact is marked, which lets them keep the gifts that they've begun.
-  claim every key: FactKey {
-    if (old self).facts.row(key) is not none and @facts.row(key) is none { @was_corrected(key.0) }
+  claim every id: FactId {
+    if (old self).facts.row(id) is not none and @facts.row(id) is none { @has_lost_a_fact(id.0) }
   }
 
   // Nobody else is newly marked, since that would slow their logins.
   claim every player: PlayerId {
-    @was_corrected(player)
-      == ((old self).was_corrected(player) or any report in reports {
-        report.player == player and (old self).facts.row(key_of(report)) is not none
+    @has_lost_a_fact(player)
+      == ((old self).has_lost_a_fact(player) or any report in reports {
+        report.player == player and (old self).facts.row(fact_id(report)) is not none
       })
   }
 
-  claim identical(self, State { ..old self, facts: @facts, corrected: @corrected })
+  claim identical(self, State { ..old self, facts: @facts, lost_facts: @lost_facts })
 
-  stored_keys = @stored_keys(reports)
-  for done, key in stored_keys {
-    invariant every other: FactKey {
+  stored_ids = @stored_fact_ids(reports)
+  for done, id in stored_ids {
+    invariant every other: FactId {
       (@facts.row(other) is not none)
-        == ((old self).facts.row(other) is not none and not stored_keys[..done].has(other))
+        == ((old self).facts.row(other) is not none and not stored_ids[..done].has(other))
     }
 
     invariant @facts.count_in(:all) == (old self).facts.count_in(:all) - done
     invariant every player: PlayerId {
-      @was_corrected(player)
-        == ((old self).was_corrected(player)
-          or any gone in stored_keys[..done] { gone.0 == player })
+      @has_lost_a_fact(player)
+        == ((old self).has_lost_a_fact(player)
+          or any gone in stored_ids[..done] { gone.0 == player })
     }
 
-    @facts.remove(key)
-    @corrected.put(key.0, Corrected {})
+    @facts.remove(id)
+    @lost_facts.put(id.0, LostFact {})
   }
 
-  stored_keys.size
+  stored_ids.size
 }
 
-fn State.stored_keys(self, reports: [Report]) -> List<FactKey> {
+fn State.stored_fact_ids(self, reports: [Report]) -> List<FactId> {
   claim result.all_distinct(it => it)
-  claim every key: FactKey {
-    result.has(key)
-      == (@facts.row(key) is not none and any report in reports { key_of(report) == key })
+  claim every id: FactId {
+    result.has(id)
+      == (@facts.row(id) is not none and any report in reports { fact_id(report) == id })
   }
 
-  listed = Set.of(reports.map(key_of)).keys()
+  listed = Set.of(reports.map(fact_id)).keys()
   prove listed.all_distinct(it => it)
-  stored = listed.filter(key => @facts.has(key))
-  prove stored == listed.filter(key => @facts.row(key) is not none)
+  stored = listed.filter(id => @facts.has(id))
+  prove stored == listed.filter(id => @facts.row(id) is not none)
   stored
 }
 
-spec fn State.was_corrected(self, player: PlayerId) -> Bool { @corrected.row(player) is not none }
+spec fn State.has_lost_a_fact(self, player: PlayerId) -> Bool {
+  @lost_facts.row(player) is not none
+}
 
 // ## Reading
 

@@ -29,7 +29,7 @@ pub fn State.mailbox(self, player: PlayerId, after: MailingId?, now: Moment) -> 
   claim if result.next is some(last) { result.mail.size == 50 and result.mail[49].id == last }
 
   history = @history_of(player)
-  is_corrected = @corrected.has(player)
+  has_lost_a_fact = @lost_facts.has(player)
   unconfirmed = @unconfirmed.get(player)
   var mail = List<Mail>()
   open_mailings = @mailings.all_with_key(it => it.status, Status.open.name).after(after)
@@ -72,7 +72,7 @@ pub fn State.mailbox(self, player: PlayerId, after: MailingId?, now: Moment) -> 
       }
     }
 
-    found = @mail_from(row.key(), row.value(), player, history, is_corrected, now) else continue
+    found = @mail_from(row.key(), row.value(), player, history, has_lost_a_fact, now) else continue
     if mail.size == page_size {
       return Mailbox { unconfirmed, mail, next: mail[page_size - 1].id }
     }
@@ -90,15 +90,15 @@ fn State.mail_from(
   posted: Posted,
   player: PlayerId,
   history: List<Fact>,
-  is_corrected: Bool,
+  has_lost_a_fact: Bool,
   now: Moment,
 ) -> Mail? {
   proved require identical(@mailings.row(id), some(posted)) and @is_history_of(player, history)
-  proved require is_corrected == @was_corrected(player)
+  proved require has_lost_a_fact == @has_lost_a_fact(player)
   claim (result is not none) == @is_waiting(player, id, now)
   claim if result is some(mail) { mail.id == id and @shows_leftovers(player, mail) }
 
-  if not @is_offered(player, id, posted, history, is_corrected, now) { return none }
+  if not @is_offered(player, id, posted, history, has_lost_a_fact, now) { return none }
   left = items.minus(posted.mailing.items, @claimed_by(player, id))
   prove every item: Text { left.has(item) == (@left_of(player, id, item) > 0) }
   if left.is_empty() { return none }

@@ -11,7 +11,7 @@ spec fn State.offers(self, player: PlayerId, id: MailingId, now: Moment) -> Bool
     and not @chose_another(player, id)
     and (eligibility.qualifies(@stored_history(player), posted.mailing)
       or (@claimed.row((player, id)) is not none
-        and (posted.mailing.can_be_lost() or @was_corrected(player))))
+        and (posted.mailing.can_be_lost() or @has_lost_a_fact(player))))
 }
 
 spec fn State.group_of(self, id: MailingId) -> GroupId? { (try @mailings.row(id)).mailing.group }
@@ -31,8 +31,8 @@ fn State.offered_to(self, player: PlayerId, id: MailingId, now: Moment) -> Maili
 
   posted = try @mailings.get(id)
   history = @history_of(player)
-  is_corrected = @corrected.has(player)
-  if @is_offered(player, id, posted, history, is_corrected, now) { posted.mailing } else { none }
+  has_lost_a_fact = @lost_facts.has(player)
+  if @is_offered(player, id, posted, history, has_lost_a_fact, now) { posted.mailing } else { none }
 }
 
 fn State.is_offered(
@@ -41,11 +41,11 @@ fn State.is_offered(
   id: MailingId,
   posted: Posted,
   history: [Fact],
-  is_corrected: Bool,
+  has_lost_a_fact: Bool,
   now: Moment,
 ) -> Bool {
   proved require identical(@mailings.row(id), some(posted)) and @is_history_of(player, history)
-  proved require is_corrected == @was_corrected(player)
+  proved require has_lost_a_fact == @has_lost_a_fact(player)
   claim result == @offers(player, id, now)
 
   proof @any_history_decides(player, history, posted.mailing)
@@ -54,7 +54,7 @@ fn State.is_offered(
   // Whoever claimed from a mailing that can't be lost is still eligible, unless they've had a fact
   // withdrawn. So most mailings need no lookup.
   is_theirs = eligibility.is_eligible(history, posted.mailing)
-    or ((is_corrected or posted.mailing.can_be_lost()) and @claimed.has((player, id)))
+    or ((has_lost_a_fact or posted.mailing.can_be_lost()) and @claimed.has((player, id)))
   if not is_theirs { return false }
 
   group = posted.mailing.group else return true

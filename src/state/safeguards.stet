@@ -33,15 +33,15 @@ pub State is saved_state.Stored {
     proved require kept_spelling
 
     // This rule and the next keep a withdrawal from taking the rest of a gift that was begun.
-    removals_are_marked = after.facts.all_changes(before.facts, (key, _, later) => {
-      later is not none or after.corrected.has(key.0)
+    removals_are_marked = after.facts.all_changes(before.facts, (id, _, later) => {
+      later is not none or after.lost_facts.has(id.0)
     })
 
-    kept_facts = tx.keeps_rule("only a corrected player loses a fact", removals_are_marked)
+    kept_facts = tx.keeps_rule("a player who loses a fact is marked", removals_are_marked)
     proved require kept_facts
 
-    marks_are_fixed = after.corrected.all_old_rows(before.corrected, _ => false)
-    kept_marks = tx.keeps_rule("a correction is never forgotten", marks_are_fixed)
+    marks_are_fixed = after.lost_facts.all_old_rows(before.lost_facts, _ => false)
+    kept_marks = tx.keeps_rule("the loss of a fact is never forgotten", marks_are_fixed)
     proved require kept_marks
 
     stats_are_fixed = after.stats.all_old_rows(before.stats, _ => false)
@@ -161,15 +161,15 @@ pub State is saved_state.Stored {
       proved require if before.has_every_choice() { after.has_every_choice() }
 
       // A stat counts as recorded once a fact about it is stored, and no sooner.
-      proved require every key: FactKey {
-        if before.facts.row(key) is none and after.facts.row(key) is not none {
-          after.was_recorded(key.1)
+      proved require every id: FactId {
+        if before.facts.row(id) is none and after.facts.row(id) is not none {
+          after.was_recorded(id.1)
         }
       }
 
       proved require every stat: Stat {
         if after.was_recorded(stat) and not before.was_recorded(stat) {
-          any key: FactKey { key.1 == stat and after.facts.row(key) is not none }
+          any id: FactId { id.1 == stat and after.facts.row(id) is not none }
         }
       }
     }
@@ -200,7 +200,7 @@ pub proof fn one_mailing_per_group(state: State, player: PlayerId, a: MailingId,
 
 // **Late and withdrawn facts.** A gift that was offered, and that the player has claimed from, is
 // still offered in any later state in which it isn't recalled, whatever was reported or withdrawn.
-// The rules above say that a player who has lost a fact is marked as corrected, for good.
+// The rules above say that a player who has lost a fact is marked, for good.
 pub proof fn claimed_gifts_stay(
   earlier: State,
   later: State,
@@ -212,9 +212,9 @@ pub proof fn claimed_gifts_stay(
   require earlier.offers(player, id, then), then <= now
   require later.has_every_choice(), later.claimed.row((player, id)) is not none
   require identical(later.mailings.row(id), earlier.mailings.row(id))
-  require if earlier.was_corrected(player) { later.was_corrected(player) }
+  require if earlier.has_lost_a_fact(player) { later.has_lost_a_fact(player) }
   require every fact: Fact {
-    if earlier.knows(player, fact) { later.knows(player, fact) or later.was_corrected(player) }
+    if earlier.knows(player, fact) { later.knows(player, fact) or later.has_lost_a_fact(player) }
   }
 
   claim later.offers(player, id, now)
@@ -222,7 +222,7 @@ pub proof fn claimed_gifts_stay(
   // The claim keeps a gift that could be lost. For any other, the player still qualifies.
   if later.mailings.row(id) is some(posted)
       and not posted.mailing.can_be_lost()
-      and not later.was_corrected(player) {
+      and not later.has_lost_a_fact(player) {
     eligibility.more_facts_never_cost_a_gift(
       earlier.stored_history(player),
       later.stored_history(player),

@@ -3,11 +3,11 @@ part of state
 
 spec fn State.was_recorded(self, stat: Stat) -> Bool { @stats.row(stat) is not none }
 
-fn State.add_stats_of(edit self, keys: [FactKey]) {
-  claim @adds_stats_of(keys, old self)
+fn State.add_stats_of(edit self, ids: [FactId]) {
+  claim @adds_stats_of(ids, old self)
   claim identical(self, State { ..old self, stats: @stats })
 
-  stats = Set.of(keys.map(key => key.1)).keys()
+  stats = Set.of(ids.map(id => id.1)).keys()
   for done, stat in stats {
     invariant every other: Stat {
       @was_recorded(other) == ((old self).was_recorded(other) or stats[..done].has(other))
@@ -17,9 +17,9 @@ fn State.add_stats_of(edit self, keys: [FactKey]) {
   }
 }
 
-spec fn State.adds_stats_of(self, keys: [FactKey], before: State) -> Bool {
+spec fn State.adds_stats_of(self, ids: [FactId], before: State) -> Bool {
   every stat: Stat {
-    @was_recorded(stat) == (before.was_recorded(stat) or any key in keys { key.1 == stat })
+    @was_recorded(stat) == (before.was_recorded(stat) or any id in ids { id.1 == stat })
   }
 }
 
@@ -58,7 +58,7 @@ pub fn State.survey_more(edit self) {
   claim identical(self, State { ..old self, stats: @stats, survey: @survey })
 
   :after(last_read) = @survey else return
-  keys = @facts.all().after(last_read).limit(survey_size).keys()
-  @add_stats_of(keys)
-  @survey = if keys.last() is some(last) { :after(last) } else { :done }
+  ids = @facts.all().after(last_read).limit(survey_size).keys()
+  @add_stats_of(ids)
+  @survey = if ids.last() is some(last) { :after(last) } else { :done }
 }
