@@ -28,8 +28,7 @@ pub fn State.mailbox(self, player: PlayerId, after: MailingId?, now: Moment) -> 
   claim result.mail.size <= 50
   claim if result.next is some(last) { result.mail.size == 50 and result.mail[49].id == last }
 
-  history = @history_of(player)
-  has_lost_a_fact = @lost_facts.has(player)
+  profile = @profile_of(player)
   unconfirmed = @unconfirmed.get(player)
   var mail = List<Mail>()
   open_mailings = @mailings.all_with_key(it => it.status, Status.open.name).after(after)
@@ -72,7 +71,7 @@ pub fn State.mailbox(self, player: PlayerId, after: MailingId?, now: Moment) -> 
       }
     }
 
-    found = @mail_from(row.key(), row.value(), player, history, has_lost_a_fact, now) else continue
+    found = @mail_from(profile, row.key(), row.value(), now) else continue
     if mail.size == page_size {
       return Mailbox { unconfirmed, mail, next: mail[page_size - 1].id }
     }
@@ -84,23 +83,14 @@ pub fn State.mailbox(self, player: PlayerId, after: MailingId?, now: Moment) -> 
 }
 
 // Returns none if this mailing has nothing for the player.
-fn State.mail_from(
-  self,
-  id: MailingId,
-  posted: Posted,
-  player: PlayerId,
-  history: List<Fact>,
-  has_lost_a_fact: Bool,
-  now: Moment,
-) -> Mail? {
-  proved require identical(@mailings.row(id), some(posted)) and @is_history_of(player, history)
-  proved require has_lost_a_fact == @has_lost_a_fact(player)
-  claim (result is not none) == @is_waiting(player, id, now)
-  claim if result is some(mail) { mail.id == id and @shows_leftovers(player, mail) }
+fn State.mail_from(self, profile: Profile, id: MailingId, posted: Posted, now: Moment) -> Mail? {
+  proved require @is_current(profile) and identical(@mailings.row(id), some(posted))
+  claim (result is not none) == @is_waiting(profile.player, id, now)
+  claim if result is some(mail) { mail.id == id and @shows_leftovers(profile.player, mail) }
 
-  if not @is_offered(player, id, posted, history, has_lost_a_fact, now) { return none }
-  left = items.minus(posted.mailing.items, @claimed_by(player, id))
-  prove every item: Text { left.has(item) == (@left_of(player, id, item) > 0) }
+  if not @is_offered(profile, id, posted, now) { return none }
+  left = items.minus(posted.mailing.items, @claimed_by(profile.player, id))
+  prove every item: Text { left.has(item) == (@left_of(profile.player, id, item) > 0) }
   if left.is_empty() { return none }
   mailing = posted.mailing
   Mail { id, subject: mailing.subject, body: mailing.body, items: left, group: mailing.group }

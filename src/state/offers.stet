@@ -22,6 +22,20 @@ spec fn State.chose_another(self, player: PlayerId, id: MailingId) -> Bool {
     and chosen.mailing != id
 }
 
+// What a player is judged by. A request reads it once, however many mailings it looks at.
+data Profile { player: PlayerId, history: List<Fact>, has_lost_a_fact: Bool }
+
+fn State.profile_of(self, player: PlayerId) -> Profile {
+  claim result.player == player and @is_current(result)
+
+  Profile { player, history: @history_of(player), has_lost_a_fact: @lost_facts.has(player) }
+}
+
+spec fn State.is_current(self, profile: Profile) -> Bool {
+  @is_history_of(profile.player, profile.history)
+    and profile.has_lost_a_fact == @has_lost_a_fact(profile.player)
+}
+
 // Returns the mailing, or none if it isn't on offer to this player.
 fn State.offered_to(self, player: PlayerId, id: MailingId, now: Moment) -> Mailing? {
   claim (result is not none) == @offers(player, id, now)
@@ -30,34 +44,25 @@ fn State.offered_to(self, player: PlayerId, id: MailingId, now: Moment) -> Maili
   }
 
   posted = try @mailings.get(id)
-  history = @history_of(player)
-  has_lost_a_fact = @lost_facts.has(player)
-  if @is_offered(player, id, posted, history, has_lost_a_fact, now) { posted.mailing } else { none }
+  if @is_offered(@profile_of(player), id, posted, now) { posted.mailing } else { none }
 }
 
-fn State.is_offered(
-  self,
-  player: PlayerId,
-  id: MailingId,
-  posted: Posted,
-  history: [Fact],
-  has_lost_a_fact: Bool,
-  now: Moment,
-) -> Bool {
-  proved require identical(@mailings.row(id), some(posted)) and @is_history_of(player, history)
-  proved require has_lost_a_fact == @has_lost_a_fact(player)
-  claim result == @offers(player, id, now)
+fn State.is_offered(self, profile: Profile, id: MailingId, posted: Posted, now: Moment) -> Bool {
+  proved require @is_current(profile) and identical(@mailings.row(id), some(posted))
+  claim result == @offers(profile.player, id, now)
 
-  proof @any_history_decides(player, history, posted.mailing)
-  if posted.status is :recalled or now < posted.mailing.as_of { return false }
+  player = profile.player
+  mailing = posted.mailing
+  proof @any_history_decides(player, profile.history, mailing)
+  if posted.status is :recalled or now < mailing.as_of { return false }
 
   // Whoever claimed from a mailing that can't be lost is still eligible, unless they've had a fact
   // withdrawn. So most mailings need no lookup.
-  is_theirs = eligibility.is_eligible(history, posted.mailing)
-    or ((has_lost_a_fact or posted.mailing.can_be_lost()) and @claimed.has((player, id)))
+  is_theirs = eligibility.is_eligible(profile.history, mailing)
+    or ((profile.has_lost_a_fact or mailing.can_be_lost()) and @claimed.has((player, id)))
   if not is_theirs { return false }
 
-  group = posted.mailing.group else return true
+  group = mailing.group else return true
   chosen = @chosen.get((player, group)) else return true
   chosen.mailing == id
 }
