@@ -9,11 +9,11 @@ with scenarios
 
 const ok = `{"reply":"ok"}`
 
-const staff_token = "staff-0123456789abcdef"
-const game_token = "game-0123456789abcdef"
+pub const staff_token = "staff-0123456789abcdef"
+pub const game_token = "game-0123456789abcdef"
 
 // Starts the server, with the connections "staff" and "game" signed in.
-fn with_server(scenario: fn()) {
+pub fn with_server(scenario: fn()) {
   settings: List<Str> = [
     "--listen",
     "127.0.0.1:8090",
@@ -29,26 +29,26 @@ fn with_server(scenario: fn()) {
 
 fn hello(token: Str) -> Text { `{"op":"hello","token":"TOKEN"}`.replace("TOKEN", token) }
 
-fn sign_in(connection: Str, token: Str) { expect send(connection, hello(token)) == ok }
+pub fn sign_in(connection: Str, token: Str) { expect send(connection, hello(token)) == ok }
 
 fn connect() {
   sign_in("staff", staff_token)
   sign_in("game", game_token)
 }
 
-fn reconnect() {
+pub fn reconnect() {
   close("staff")
   close("game")
   connect()
 }
 
-fn restart() {
+pub fn restart() {
   kill()
   start([])
   reconnect()
 }
 
-fn lose_power() {
+pub fn lose_power() {
   power_loss()
   start([])
   reconnect()
@@ -56,9 +56,13 @@ fn lose_power() {
 
 // Sends a request on the named connection, which stays open. Returns the reply, which is empty if
 // there wasn't one.
-fn send(connection: Str, request: Str) -> Text {
+pub fn send(connection: Str, request: Str) -> Text {
   write_bytes(connection, "{request}\n", 10s).bytes().utf8_lossy().trim_end()
 }
+
+pub fn staff(request: Str) -> Text { send("staff", request) }
+
+pub fn game(request: Str) -> Text { send("game", request) }
 
 fn error_code(reply: Str) -> Text? {
   parsed = json.parse(reply) catch _ { return none }
@@ -85,7 +89,7 @@ fn login(player: Str) -> Text {
   send("game", `{"op":"login","player":"WHO"}`.replace("WHO", player))
 }
 
-fn mail_ids(player: Str) -> List<Text> {
+pub fn mail_ids(player: Str) -> List<Text> {
   json.parse(login(player)).at("mail").items().map(mail => mail.at("id").text())
 }
 
@@ -147,71 +151,6 @@ fn record_ranks() {
 }
 
 // ## Posting
-
-test "a mailing can be posted again, but never changed, even after a power failure" {
-  with_server(() => {
-    expect send("staff", gift) == ok
-    lose_power()
-    expect error_code(send("staff", gift.replace("25", "26"))) == "id_in_use"
-    expect send("staff", gift) == ok
-  })
-}
-
-test "a repost that doesn't take says why, and changes nothing" {
-  kit = post("kit", `{"potion":25,"sword":1}`)
-  sword_first = post("kit", `{"sword":1,"potion":25}`)
-  two_swords = post("kit", `{"sword":2,"potion":25}`)
-  with_server(() => {
-    record_ranks()
-    for request in [cup, entrant, kit, kit] { expect send("staff", request) == ok }
-
-    reordered = send("staff", sword_first)
-    expect error_code(reordered) == "order_differs"
-    expect error_message(reordered).contains("already posted, with its items in their first order")
-    expect error_code(send("staff", two_swords)) == "id_in_use"
-    made = send("game", collect("ann", 1).replace("gift", "kit"))
-    expect made.ends_with(`"mailing":"kit","items":{"potion":10}}`)
-
-    lose_power()
-    expect send("staff", kit) == ok
-    expect send("staff", sword_first) == reordered
-    expect send("staff", recall.replace("gift", "kit")) == ok
-    for request in [kit, sword_first] {
-      reply = send("staff", request)
-      expect error_code(reply) == "recalled" and error_message(reply).contains("stays recalled")
-    }
-
-    expect error_code(send("staff", two_swords)) == "id_in_use"
-    expect send("staff", `{"op":"list"}`).contains(
-      `{"status":"recalled","mailing":{"id":"kit","subject":"s","body":"",`
-        + `"items":{"potion":25,"sword":1},`
-    )
-    expect login("ann").contains(`"unconfirmed":` + made.replace(`"reply":"claim",`, ""))
-    expect mail_ids("bo") == ["entrant"]
-  })
-}
-
-test "a malformed request closes the connection, and the lines after it aren't run" {
-  bad_line = each(
-    "hello",
-    `{"op":"dance"}`,
-    gift.replace("25", "0"),
-    gift.replace("25", "1000000000001"),
-    gift.replace("sword", "potion"),
-    gift.replace("sword", "long sword"),
-    gift.replace(`"potion":25,"sword":1`, ""),
-    gift.replace("at_least", "at_leest"),
-    gift.replace(`,"conditions":[{"stat":"level","at_least":30}]`, ""),
-    gift.replace("06-01", "06-31"),
-  )
-  with_server(() => {
-    reply = write_bytes("staff", "{bad_line}\n{gift}\n", 1s)
-    expect error_code(reply.bytes().utf8_lossy()) == "bad_request"
-    expect reply.is_closed()
-    reconnect()
-    expect send("staff", gift.replace("25", "26")) == ok
-  })
-}
 
 test "a condition that nobody could meet is refused" {
   bound = each(`"at_most":29`, `"since":"2020-06-01T00:00:01Z"`)
@@ -565,15 +504,6 @@ test "a ban leaves a player out, if it stood on the date or if there ever was on
   with_players(leave_out_the_banned)
 }
 
-test "an exclusion counts toward the eight conditions" {
-  eight = List.filled(8, `{"stat":"level"}`).join(",")
-  with_server(() => {
-    expect send("staff", post("eight", prize, eight)) == ok
-    reply = send("staff", post("nine", prize, eight + `,{"stat":"banned","exclude":true}`))
-    expect error_code(reply) == "bad_request" and error_message(reply).contains("at most 8")
-  })
-}
-
 test "an empty range is impossible with any measure, and in an exclusion too" {
   condition = `{"stat":"level","measure":"MEASURE",RANGE,"exclude":EXCLUDE}`
     .replace("MEASURE", each("any", "latest", "total"))
@@ -705,46 +635,6 @@ fn let_ann_choose() {
   expect mail_ids("dee") == ["pick-a", "pick-c"] and mail_ids("eve") == ["pick-c"]
 }
 
-fn post_again_and_wrongly() {
-  expect send("staff", top.replace(":60", `:60,"exclude":false`)) == ok
-  for changed in [
-    top.replace(`"group":"tier",`, ""),
-    top.replace("tier", "pick"),
-    top.replace("latest", "any"),
-    top.replace(":60", `:60,"exclude":true`),
-  ] {
-    expect error_code(send("staff", changed)) == "id_in_use"
-  }
-
-  listed = send("staff", `{"op":"list"}`)
-  expect listed.contains(`[{"stat":"level","measure":"latest","at_least":60}],"group":"tier"}`)
-  expect listed.contains(`[{"stat":"banned","at_least":1,"exclude":true}]}`)
-
-  for (field, value) in [
-    ("measure", `"last"`),
-    ("measure", `"any_one"`),
-    ("measure", "null"),
-    ("measure", "1"),
-    ("measure", `{"latest":[]}`),
-    ("exclude", "null"),
-    ("exclude", "1"),
-    ("exclude", `"true"`),
-    ("group", "null"),
-    ("group", `""`),
-    ("group", `"two words"`),
-    ("group", "1"),
-  ] {
-    next_field = if field == "group" { `"subject"` } else { `"stat"` }
-    request = post("new", prize, `{"stat":"level"}`)
-    reply = send("staff", request.replace(next_field, "\"{field}\":{value},{next_field}"))
-    expect error_code(reply) == "bad_request" and error_message(reply).contains(field)
-    reconnect()
-  }
-
-  empty = `{"stat":"level","at_least":5,"at_most":4,"exclude":true}`
-  expect error_code(send("staff", post("new", prize, empty))) == "impossible"
-}
-
 test "through a whole event, each player gets one tier and one choice" {
   with_players(() => {
     post_level_bands()
@@ -753,7 +643,6 @@ test "through a whole event, each player gets one tier and one choice" {
     move_bo_up_before_he_claims()
     move_bo_up_after_he_claims()
     let_ann_choose()
-    post_again_and_wrongly()
   })
 }
 
@@ -1205,33 +1094,6 @@ test "whatever fails, a recall or a fact that was acknowledged is kept" {
     reconnect()
     if recorded == ok { expect login("cy").contains(`"id":"other"`) }
     if recalled == ok { expect login("ann") == whole_gift.replace("gift", "other") }
-  })
-}
-
-test "whatever fails, a mailing that was acknowledged is kept" {
-  with_server(() => {
-    posted = simulate(() => send("staff", gift))
-
-    reconnect()
-    listed = send("staff", `{"op":"list"}`)
-    expect listed == gift_listing
-      or (posted != ok and listed == `{"reply":"mailings","mailings":[]}`)
-  })
-}
-
-// Staff won't send a gift again once they're told that it's posted, in either order.
-test "whatever fails, two staff who post one gift in two orders are told the truth" {
-  orders = [`{"potion":25,"sword":1}`, `{"sword":1,"potion":25}`]
-  with_server(() => {
-    for i in 0..2 { sign_in("staff-{i}", staff_token) }
-    replies = simulate(() => tasks.map_index(2, i => send("staff-{i}", post("kit", orders[i]))))
-
-    reconnect()
-    listed = send("staff", `{"op":"list"}`)
-    for i, reply in replies {
-      if reply == ok { expect listed.contains(orders[i]) }
-      if error_code(reply) == "order_differs" { expect listed.contains(orders[1 - i]) }
-    }
   })
 }
 
