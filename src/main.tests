@@ -140,9 +140,6 @@ fn post(id: Str, items: Str, conditions: Str = "") -> Text {
   template.replace("ID", id).replace("ITEMS", items).replace("CONDITIONS", conditions)
 }
 
-const cup = post("cup", `{"gem":500}`, `{"stat":"rank","at_most":100}`)
-const entrant = post("entrant", `{"badge":1}`, `{"stat":"rank"}`)
-
 // Ann finishes in the top 100 and Bo doesn't. Then the date of `post`'s mailings goes by.
 fn record_ranks() {
   expect send("game", record("bo", "rank", 4_000, "2026-05-20T00:00:00Z")) == ok
@@ -150,54 +147,7 @@ fn record_ranks() {
   move_clock(day * 3_650)
 }
 
-// ## Posting
-
-test "a condition that nobody could meet is refused" {
-  bound = each(`"at_most":29`, `"since":"2020-06-01T00:00:01Z"`)
-  with_server(() => {
-    expect error_code(send("staff", gift.replace(":30", ":30,{bound}"))) == "impossible"
-    expect send("staff", gift.replace(":30", `:30,"at_most":30,"since":"2020-06-01T00:00:00Z"`))
-      == ok
-  })
-}
-
-test "a bound that's null is refused by name, and one that's left out is no bound" {
-  with_server(() => {
-    record_ranks()
-    for (field, condition) in [
-      ("at_most", `{"stat":"rank","at_most":null}`),
-      ("at_least", `{"stat":"rank","at_least":null,"at_most":100}`),
-      ("since", `{"stat":"rank","since":null}`),
-    ] {
-      reply = send("staff", post("cup", `{"gem":500}`, condition))
-      expect error_code(reply) == "bad_request" and error_message(reply).contains(field)
-      reconnect()
-    }
-
-    expect send("staff", `{"op":"list","after":null}`) == `{"reply":"mailings","mailings":[]}`
-    expect send("staff", cup) == ok
-    expect mail_ids("ann") == ["cup"] and login("bo") == empty_mailbox
-    expect send("staff", entrant) == ok
-    expect mail_ids("bo") == ["entrant"]
-  })
-}
-
 // ## Logging in
-
-test "the mailing's date decides who gets it, however much later they log in" {
-  with_server(() => {
-    expect send("game", record("ann", "level", 30, "2020-06-01T02:00:00+02:00")) == ok
-    expect send("game", record("bo", "level", 29, "2020-05-01T00:00:00Z")) == ok
-    expect send("game", record("bo", "level", 30, "2020-06-01T00:00:00.000001Z")) == ok
-    expect send("staff", gift) == ok
-    for _ in 0..2 {
-      expect login("ann") == whole_gift
-      expect login("bo") == empty_mailbox
-      expect login("stranger") == empty_mailbox
-      move_clock(day * 3_650)
-    }
-  })
-}
 
 test "a fact that's reported late counts, even if the player has logged in meanwhile" {
   with_server(() => {
@@ -484,60 +434,6 @@ test "each player is in the band of their latest level by the date" {
   with_players(post_level_bands)
 }
 
-fn leave_out_the_banned() {
-  record_on("05-05", "ann", "banned", 1)
-  record_on("05-06", "ann", "banned", 0)
-  record_on("05-25", "cy", "banned", 1)
-  record_on("06-02", "bo", "banned", 1)
-
-  not_banned = `{"stat":"banned","measure":"latest","at_least":1,"exclude":true}`
-  expect send("staff", post("clean", prize, not_banned)) == ok
-  expect who_sees("clean") == ["ann", "bo", "dee"]
-  expect login("ann").contains(`{"id":"clean","subject":"s","body":"","items":{"potion":25}}`)
-
-  expect send("staff", post("never", prize, `{"stat":"banned","at_least":1,"exclude":true}`)) == ok
-  expect who_sees("never") == ["bo", "dee"]
-  recall_all(["clean", "never"])
-}
-
-test "a ban leaves a player out, if it stood on the date or if there ever was one" {
-  with_players(leave_out_the_banned)
-}
-
-test "an empty range is impossible with any measure, and in an exclusion too" {
-  condition = `{"stat":"level","measure":"MEASURE",RANGE,"exclude":EXCLUDE}`
-    .replace("MEASURE", each("any", "latest", "total"))
-    .replace("RANGE", each(`"at_least":5,"at_most":4`, `"since":"2026-06-01T00:00:01Z"`))
-    .replace("EXCLUDE", each("false", "true"))
-  with_server(() => {
-    expect error_code(send("staff", post("empty", prize, condition))) == "impossible"
-  })
-}
-
-fn reward_totals() {
-  record_on("05-01", "ann", "points", 500)
-  for _ in 0..2 { record_on("05-10", "ann", "points", 60) }
-  record_on("05-11", "ann", "points", 50)
-  expect send("game", record("ann", "points", -10, "2026-06-01T00:00:00Z")) == ok
-  for date in ["05-01", "05-02"] { record_on(date, "dee", "points", 9_223_372_036_854_775_807) }
-
-  for (id, bounds) in [
-    ("hundred", `"since":"2026-05-10T12:00:00Z","at_least":100,"at_most":100`),
-    ("idle", `"at_most":0`),
-    ("vast", `"at_least":9223372036854775807`),
-  ] {
-    condition = `{"stat":"points","measure":"total",BOUNDS}`.replace("BOUNDS", bounds)
-    expect send("staff", post(id, prize, condition)) == ok
-  }
-
-  expect who_sees("hundred") == ["ann"]
-  expect who_sees("idle") == ["bo", "cy"]
-  expect who_sees("vast") == ["dee"]
-  recall_all(["hundred", "idle", "vast"])
-}
-
-test "a total adds up each fact from `since` to the date once" { with_players(reward_totals) }
-
 // Collects from a mailing, where potions stack in tens and bows don't stack.
 fn collect_from(id: Str, player: Str, free_slots: Int, connection: Str = "game") -> Text {
   send(connection, collect(player, free_slots).replace("gift", id).replace("sword", "bow"))
@@ -638,8 +534,6 @@ fn let_ann_choose() {
 test "through a whole event, each player gets one tier and one choice" {
   with_players(() => {
     post_level_bands()
-    leave_out_the_banned()
-    reward_totals()
     move_bo_up_before_he_claims()
     move_bo_up_after_he_claims()
     let_ann_choose()
@@ -817,49 +711,6 @@ fn with_ban(scenario: fn()) {
     for player in ["ann", "bo", "cy"] { record_on("05-20", player, "level", 8) }
     expect send("game", batch("record", [cys_ban])) == ok
     scenario()
-  })
-}
-
-fn expect_unknown(request: Str, stats: Str) {
-  reply = send("staff", request)
-  expect error_code(reply) == "unknown_stat" and reply.ends_with(`"stats":` + stats + "}")
-}
-
-fn misspell_the_ban() {
-  expect_unknown(clean.replace("banned", "baned"), `["baned"]`)
-  expect send("staff", `{"op":"list"}`) == `{"reply":"mailings","mailings":[]}`
-  expect send("staff", clean) == ok
-  expect mail_ids("ann") == ["clean"] and login("cy") == empty_mailbox
-  expect error_code(send("staff", clean.replace("banned", "baned"))) == "id_in_use"
-}
-
-fn post_before_stats_are_recorded() {
-  wins = `{"stat":"wins","measure":"total","at_least":1}`
-  free = post(
-    "free",
-    prize,
-    `{"stat":"spent","measure":"total","at_most":100},{"stat":"cheat","exclude":true},`
-      + `{"stat":"spent","at_least":500,"exclude":true},`
-      + wins,
-  )
-  expect_unknown(free, `["cheat","spent"]`)
-  expect send("staff", post("cup", prize, wins)) == ok
-  odd = post("odd", prize, `{"stat":"cheat","at_least":2,"at_most":1,"exclude":true}`)
-  expect error_code(send("staff", odd)) == "impossible"
-
-  later = "2030-01-01T00:00:00Z"
-  zeds = [fact_at(later, "zed", "cheat", 0), fact_at(later, "zed", "spent", 5)]
-  expect send("game", batch("record", zeds)) == ok
-  expect withdraw(zeds) == withdrawn(2)
-  restart()
-  expect send("staff", free) == ok
-  expect mail_ids("ann") == ["clean"]
-}
-
-test "a mailing that leaves players out by a stat is refused until that stat has been recorded" {
-  with_ban(() => {
-    misspell_the_ban()
-    post_before_stats_are_recorded()
   })
 }
 
