@@ -129,10 +129,6 @@ const recall = `{"op":"recall","id":"gift"}`
 const whole_gift = `{"reply":"mailbox","mail":[`
   + `{"id":"gift","subject":"Sorry","body":"","items":{"potion":25,"sword":1}}]}`
 
-const gift_listing = `{"reply":"mailings","mailings":[{"status":"open","mailing":{"id":"gift",`
-  + `"subject":"Sorry","body":"","items":{"potion":25,"sword":1},`
-  + `"as_of":"2020-06-01T00:00:00.000Z","conditions":[{"stat":"level","at_least":30}]}}]}`
-
 // Returns a request to post a mailing. Its items and its conditions are given as JSON.
 fn post(id: Str, items: Str, conditions: Str = "") -> Text {
   template = `{"op":"post","id":"ID","subject":"s","items":ITEMS,`
@@ -158,50 +154,6 @@ test "a fact that's reported late counts, even if the player has logged in meanw
   })
 }
 
-test "a mailing whose date is still to come appears on that date" {
-  with_server(() => {
-    expect send("game", record("ann", "level", 30, gift_date)) == ok
-    expect send("staff", gift.replace("2020", "2120")) == ok
-    expect login("ann") == empty_mailbox
-    move_clock(day * 366 * 100)
-    expect login("ann") == whole_gift
-  })
-}
-
-test "a client can follow `next` to the second page of mail, and of mailings" {
-  with_gift(() => {
-    for n in 10..60 { expect send("staff", gift.replace("gift", "a{n}")) == ok }
-
-    expect login("ann").ends_with(`],"next":"a59"}`)
-    expect send("game", `{"op":"login","player":"ann","after":"a59"}`) == whole_gift
-    expect send("staff", `{"op":"list"}`).ends_with(`],"next":"a59"}`)
-    expect send("staff", `{"op":"list","after":"a59"}`) == gift_listing
-  })
-}
-
-test "a game server can't tell that a mailing exists before its date" {
-  with_gift(() => {
-    // The page is full, so a `next` would give the secret away too.
-    for n in 10..59 { expect send("staff", gift.replace("gift", "a{n}")) == ok }
-
-    probes: List<Text> = [
-      `{"op":"login","player":"ann"}`,
-      `{"op":"login","player":"ann","after":"gift"}`,
-      collect("ann", 0).replace("gift", "secret"),
-      collect("ann", 9).replace("gift", "secret"),
-      collect("stranger", 9).replace("gift", "secret"),
-      confirm("ann", `{"id":"secret"}`),
-      gift.replace("gift", "secret"),
-      recall.replace("gift", "secret"),
-      `{"op":"list"}`,
-    ]
-
-    without_it = probes.map(probe => send("game", probe))
-    expect send("staff", gift.replace("gift", "secret").replace("2020", "2120")) == ok
-    expect probes.map(probe => send("game", probe)) == without_it
-  })
-}
-
 // ## Claiming
 
 test "a gift is claimed in parts, and the leftovers stay in the mailbox" {
@@ -222,40 +174,6 @@ test "a gift is claimed in parts, and the leftovers stay in the mailbox" {
     expect login("ann") == empty_mailbox
     expect login("bo") == whole_gift
   })
-}
-
-test "a gift whose date has microseconds can be collected as soon as it's listed" {
-  with_gift(() => {
-    (mailbox, reply) = login_and_collect(date_in: 500us)
-    expect is_claim(reply) or mailbox == empty_mailbox
-  })
-}
-
-test "a gift that's listed can be collected, however near its date is" {
-  date_in = 100us * each(-50..=50)
-  with_gift(() => {
-    (mailbox, reply) = login_and_collect(date_in)
-    is_listed = mailbox != empty_mailbox
-    if is_listed { expect is_claim(reply) }
-
-    // Both open at the date, give or take the simulated network's delay.
-    if date_in <= -3ms { expect is_listed }
-    if date_in >= 3ms { expect not is_listed and error_code(reply) == "no_such_mail" }
-  })
-}
-
-// Posts a gift that's due about `date_in` after Ann calls. Her login and her collection are sent
-// together, to arrive at the same time. Returns both replies.
-fn login_and_collect(date_in: Duration) -> (Text, Text) {
-  call_time = Clock.now() + 1h
-  expect send("staff", gift.replace("gift", "prize").replace(gift_date, "{call_time + date_in}"))
-    == ok
-  move_clock(call_time - Clock.now())
-
-  requests = `{"op":"login","player":"ann","after":"gift"}` + "\n" + collect("ann", 1)
-  [mailbox, reply] = send("game", requests.replace(`"mailing":"gift"`, `"mailing":"prize"`)).lines()
-    else panic("each request gets one line")
-  (mailbox, reply)
 }
 
 test "an unconfirmed claim is repeated, whatever is asked for, even after a power failure" {
@@ -333,47 +251,6 @@ fn collect_everything(connection: Str) -> List<Text> {
   }
 
   claims
-}
-
-// ## Recalling
-
-test "a recall takes back what's unclaimed, and leaves a claim that was already made" {
-  with_gift(() => {
-    made = send("game", collect("ann", 1))
-    for _ in 0..2 { expect send("staff", recall) == ok }
-    expect error_code(send("staff", gift)) == "recalled"
-
-    lose_power()
-    expect login("bo") == empty_mailbox
-    expect error_code(send("game", collect("bo", 9))) == "no_such_mail"
-
-    expect send("game", collect("ann", 9)) == made
-    expect send("game", confirm("ann", made)) == ok
-    expect login("ann") == empty_mailbox
-    expect error_code(send("game", collect("ann", 9))) == "no_such_mail"
-  })
-}
-
-test "staff can list the mailings, and see which are recalled" {
-  with_server(() => {
-    expect error_code(send("staff", recall)) == "no_such_mailing"
-    expect send("staff", gift) == ok
-    expect send("staff", `{"op":"list"}`) == gift_listing
-    expect send("staff", recall) == ok
-    expect send("staff", `{"op":"list"}`) == gift_listing.replace("open", "recalled")
-  })
-}
-
-test "a claim that races a recall is either refused or kept" {
-  with_gift(() => {
-    (reply, recalled) = simulate(only: [], () => {
-      tasks.all(() => send("game", collect("ann", 1)), () => send("staff", recall))
-    })
-
-    expect recalled == ok
-    expect error_code(reply) == "no_such_mail" or reply.ends_with(`{"potion":10}}`)
-    expect send("game", collect("ann", 9)) == reply
-  })
 }
 
 // ## Tiered prizes
@@ -793,45 +670,6 @@ test "a ban can be corrected in one request, and the player stays banned" {
   })
 }
 
-// ## Access
-
-test "a connection that doesn't begin with a valid token is closed, and runs nothing" {
-  first_line = each(gift, hello(""), hello("sam"), hello("{staff_token}0"), hello(game_token[..20]))
-  with_server(() => {
-    reply = write_bytes("stranger", "{first_line}\n{gift}\n", 1s)
-
-    // The reply is the same for every guess, so it says nothing about the real tokens.
-    expect reply.bytes().utf8_lossy().trim_end()
-      == `{"reply":"error","code":"unauthorized","message":"begin with a valid token"}`
-    expect reply.is_closed()
-    expect send("staff", gift.replace("25", "26")) == ok
-  })
-}
-
-test "a game server can't post, recall or list" {
-  with_server(() => {
-    for request in [gift, recall, `{"op":"list"}`] {
-      expect error_code(send("game", request)) == "forbidden"
-    }
-
-    expect send("staff", gift.replace("25", "26")) == ok
-  })
-}
-
-test "staff can't record facts, log in, collect or confirm" {
-  with_gift(() => {
-    made = send("game", collect("ann", 1))
-    requests: List<Text> = [
-      record("ann", "level", 31, gift_date),
-      `{"op":"login","player":"ann"}`,
-      collect("bo", 1),
-      confirm("ann", made),
-    ]
-
-    for request in requests { expect error_code(send("staff", request)) == "forbidden" }
-  })
-}
-
 // ## Failures
 // Each `simulate` here runs many times, with a crash, a power loss or a bad disk at each step.
 
@@ -932,31 +770,6 @@ test "whatever fails, two game servers that race to choose for a player get one 
         expect error_code(collect_from(id, "ann", 1)) == "no_such_mail"
       }
     }
-  })
-}
-
-test "whatever fails, a recall or a fact that was acknowledged is kept" {
-  with_gift(() => {
-    expect send("staff", gift.replace("gift", "other")) == ok
-    (recorded, recalled) = simulate(() => {
-      (send("game", record("cy", "level", 30, gift_date)), send("staff", recall))
-    })
-
-    reconnect()
-    if recorded == ok { expect login("cy").contains(`"id":"other"`) }
-    if recalled == ok { expect login("ann") == whole_gift.replace("gift", "other") }
-  })
-}
-
-test "whatever fails, a repost that races a recall is told of it only once it's saved" {
-  with_gift(() => {
-    sign_in("other-staff", staff_token)
-    (_, reposted) = simulate(() => {
-      tasks.all(() => send("staff", recall), () => send("other-staff", gift))
-    })
-
-    reconnect()
-    if error_code(reposted) == "recalled" { expect login("ann") == empty_mailbox }
   })
 }
 

@@ -12,6 +12,8 @@ pub fn gift(id: Str = "gift", items: Str = gift_items, as_of: Str = date) -> Tex
   post(id, [`{"stat":"level","at_least":30}`], items, as_of)
 }
 
+pub const far_future = "2120-06-01T00:00:00Z"
+
 // It has the gift's id, so it's accepted only if the gift wasn't posted.
 pub const rival_gift = gift(items: `{"potion":26,"sword":1}`)
 
