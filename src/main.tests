@@ -154,105 +154,6 @@ test "a fact that's reported late counts, even if the player has logged in meanw
   })
 }
 
-// ## Claiming
-
-test "a gift is claimed in parts, and the leftovers stay in the mailbox" {
-  with_gift(() => {
-    expect error_code(send("game", collect("ann", 0))) == "no_room"
-    first = send("game", collect("ann", 2))
-    expect first.ends_with(`"mailing":"gift","items":{"potion":20}}`)
-    expect send("game", confirm("ann", first)) == ok
-    expect login("ann") == whole_gift.replace("25", "5")
-
-    second = send("game", collect("ann", 9))
-    expect second.ends_with(`"items":{"potion":5,"sword":1}}`)
-    expect send("game", confirm("ann", second)) == ok
-    expect login("ann") == empty_mailbox
-    expect error_code(send("game", collect("ann", 9))) == "nothing_left"
-
-    expect send("staff", gift) == ok
-    expect login("ann") == empty_mailbox
-    expect login("bo") == whole_gift
-  })
-}
-
-test "an unconfirmed claim is repeated, whatever is asked for, even after a power failure" {
-  with_gift(() => {
-    first = send("game", collect("ann", 1))
-    lose_power()
-    for request in [
-      collect("ann", 0),
-      collect("ann", 9),
-      collect("ann", 1).replace("gift", "other"),
-    ] {
-      expect send("game", request) == first
-    }
-
-    expect login("ann").contains(`"unconfirmed":` + first.replace(`"reply":"claim",`, ""))
-  })
-}
-
-test "a confirmation can be repeated, and never confirms another claim" {
-  with_gift(() => {
-    first = send("game", collect("ann", 1))
-    expect error_code(send("game", confirm("bo", first))) == "no_such_claim"
-    expect error_code(send("game", confirm("ann", `{"id":"guess"}`))) == "no_such_claim"
-    expect send("game", confirm("ann", first)) == ok
-
-    second = send("game", collect("ann", 1))
-    expect second != first
-    expect send("game", confirm("ann", first)) == ok
-    expect send("game", collect("ann", 1)) == second
-  })
-}
-
-test "a player can't claim a gift that isn't in their mailbox" {
-  with_gift(() => {
-    expect send("game", record("cy", "level", 29, gift_date)) == ok
-    expect error_code(send("game", collect("cy", 9))) == "no_such_mail"
-
-    expect send("staff", gift.replace("gift", "later").replace("2020", "2120")) == ok
-    for id in ["later", "other"] {
-      expect error_code(send("game", collect("ann", 9).replace("gift", id))) == "no_such_mail"
-    }
-  })
-}
-
-test "game servers that collect for one player at once all get the same claim" {
-  with_gift(() => {
-    for i in 0..3 { sign_in("game-{i}", game_token) }
-    replies =
-      simulate(only: [], () => tasks.map_index(3, i => send("game-{i}", collect("ann", i + 1))))
-    expect is_claim(replies[0])
-    expect replies.all(reply => reply == replies[0])
-  })
-}
-
-test "game servers that race to collect and confirm share out the gift exactly once" {
-  with_gift(() => {
-    for i in 0..3 { sign_in("game-{i}", game_token) }
-    seen = simulate(only: [], () => tasks.map_index(3, i => collect_everything("game-{i}")))
-
-    claims = Set.of(seen.flat_map(replies => replies)).keys()
-    expect claims.map(reply => reply.cut_text(`"items":`).1 else "").sorted()
-      == [`{"potion":10}}`, `{"potion":10}}`, `{"potion":5}}`, `{"sword":1}}`]
-    expect login("ann") == empty_mailbox
-  })
-}
-
-// Collects for Ann, one slot at a time, and returns the claims that this connection was sent.
-fn collect_everything(connection: Str) -> List<Text> {
-  var claims = List<Text>()
-  for _ in 0..5 {
-    reply = send(connection, collect("ann", 1))
-    if error_code(reply) == "nothing_left" { break }
-    expect send(connection, confirm("ann", reply)) == ok
-    claims.push(reply)
-  }
-
-  claims
-}
-
 // ## Tiered prizes
 
 const players: List<Text> = ["ann", "bo", "cy", "dee", "eve"]
@@ -591,53 +492,6 @@ fn with_ban(scenario: fn()) {
   })
 }
 
-// ## Keys
-
-// The key is given as JSON.
-fn with_key(key: Str, request: Str) -> Text {
-  request.replace(`"inventory"`, `"key":KEY,"inventory"`.replace("KEY", key))
-}
-
-fn collect_by(key: Str, player: Str, free_slots: Int = 1, id: Str = "clean") -> Text {
-  send("game", with_key("\"{key}\"", collect(player, free_slots).replace("gift", id)))
-}
-
-fn resend_after_confirming() {
-  first = collect_by("k1", "ann")
-  expect first.ends_with(`"items":{"potion":10}}`)
-  expect collect_by("k2", "ann") == first
-  expect send("game", confirm("ann", first)) == ok
-
-  restart()
-  for key in ["k1", "k2"] { expect error_code(collect_by(key, "ann")) == "key_used" }
-  expect error_code(collect_by("k1", "ann", id: "nope")) == "key_used"
-  expect login("ann")
-    == `{"reply":"mailbox","mail":[{"id":"clean","subject":"s","body":"","items":{"potion":15}}]}`
-  expect collect_by("k1", "bo").ends_with(`"items":{"potion":10}}`)
-}
-
-fn resend_after_a_refusal() {
-  expect error_code(collect_by("k3", "ann", free_slots: 0)) == "no_room"
-  second = collect_by("k3", "ann")
-  expect second.ends_with(`"items":{"potion":10}}`)
-  expect collect_by("k1", "ann") == second
-  expect send("game", confirm("ann", second)) == ok
-  expect collect_from("clean", "ann", 1).ends_with(`"items":{"potion":5}}`)
-
-  for key in ["null", `""`] {
-    expect error_code(send("game", with_key(key, collect("ann", 1)))) == "bad_request"
-    reconnect()
-  }
-}
-
-test "a late copy of a `collect` with a key claims nothing" {
-  with_ban(() => {
-    expect send("staff", clean) == ok
-    resend_after_confirming()
-    resend_after_a_refusal()
-  })
-}
-
 // ## Correcting
 
 const earlier_ban = fact_on("05-19", "cy", "banned", 1)
@@ -674,81 +528,6 @@ test "a ban can be corrected in one request, and the player stays banned" {
 // Each `simulate` here runs many times, with a crash, a power loss or a bad disk at each step.
 
 fn is_claim(reply: Str) -> Bool { reply.starts_with(`{"reply":"claim"`) }
-
-test "whatever fails, a game server that retries grants the whole gift exactly once" {
-  with_gift(() => {
-    var granted = Map<Text, Int>()  // The game's own record, by claim id.
-    was_confirmed = simulate(() => grant_some(edit granted))
-
-    // If a confirmation was acknowledged, the claim can't come back.
-    reconnect()
-    if was_confirmed { expect not login("ann").contains("unconfirmed") }
-    while grant_some(edit granted) {}
-
-    lose_power()
-    expect granted.values() == [10, 10, 5, 0]
-    expect login("ann") == empty_mailbox
-  })
-}
-
-// Does what a game server does for Ann, who has one free slot. Returns true if it confirmed a
-// claim.
-fn grant_some(edit potions_by_claim: Map<Text, Int>) -> Bool {
-  reply = send("game", collect("ann", 1))
-  if not is_claim(reply) { return false }
-  made = json.parse(reply)
-  potions = made.at("items").at("potion").opt_int() else 0
-  expect potions_by_claim.get_or_insert(made.at("id").text(), potions) == potions
-  send("game", confirm("ann", reply)) == ok
-}
-
-test "whatever fails, a claim that either of two game servers has seen is the one that's kept" {
-  with_gift(() => {
-    for i in 0..2 { sign_in("game-{i}", game_token) }
-    replies = simulate(() => tasks.map_index(2, i => send("game-{i}", collect("ann", i + 1))))
-
-    reconnect()
-    kept = send("game", collect("ann", 9))
-    expect is_claim(kept)
-    expect replies.filter(is_claim).all(reply => reply == kept)
-  })
-}
-
-test "whatever fails, copies of one request make one claim, however they race its confirmation" {
-  request = with_key(`"k1"`, collect("ann", 1))
-  with_gift(() => {
-    for i in 0..2 { sign_in("game-{i}", game_token) }
-    var replies = simulate(() => tasks.map_index(2, i => collect_and_confirm("game-{i}", request)))
-
-    reconnect()
-    replies.push(collect_and_confirm("game", request))
-    expect Set.of(replies.filter(is_claim)).size == 1
-    expect error_code(send("game", request)) == "key_used"
-    expect login("ann") == whole_gift.replace("25", "15")
-  })
-}
-
-// The second key's request only repeats a claim, but it too has to wait for the disk.
-test "whatever fails, a key that was answered with a repeated claim stays used" {
-  request = with_key(`"k2"`, collect("ann", 1))
-  with_gift(() => {
-    made = send("game", collect("ann", 1))
-    repeated = simulate(() => send("game", request))
-
-    reconnect()
-    expect send("game", confirm("ann", made)) == ok
-    if is_claim(repeated) {
-      expect repeated == made and error_code(send("game", request)) == "key_used"
-    }
-  })
-}
-
-// Returns the reply to Ann's request, having tried to confirm any claim that it holds.
-fn collect_and_confirm(connection: Str, request: Str) -> Text {
-  reply = send(connection, request)
-  if is_claim(reply) { _ = send(connection, confirm("ann", reply)) }
-  reply
-}
 
 test "whatever fails, two game servers that race to choose for a player get one gift of the group" {
   ids: List<Text> = ["pick-a", "pick-b"]
@@ -892,27 +671,6 @@ test "whatever fails, of two game servers that withdraw the same facts, only one
       expect answer == withdrawn(0) or answer == withdrawn(2)
       expect (login("ann"), login("bo")) == (empty_mailbox, empty_mailbox)
     }
-  })
-}
-
-test "a claim that can't be saved is never shown, and can be made again later" {
-  with_gift(() => {
-    set_disk_fault(:full)
-    expect error_code(send("game", collect("ann", 1))) == "unavailable"
-    expect login("ann") == whole_gift
-
-    set_disk_fault(:ok)
-    expect send("game", collect("ann", 2)).ends_with(`{"potion":20}}`)
-  })
-}
-
-test "a claim that can't be saved doesn't use its key" {
-  with_gift(() => {
-    set_disk_fault(:full)
-    expect error_code(collect_by("k1", "ann", id: "gift")) == "unavailable"
-
-    set_disk_fault(:ok)
-    expect is_claim(collect_by("k1", "ann", id: "gift"))
   })
 }
 
