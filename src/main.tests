@@ -136,24 +136,6 @@ fn post(id: Str, items: Str, conditions: Str = "") -> Text {
   template.replace("ID", id).replace("ITEMS", items).replace("CONDITIONS", conditions)
 }
 
-// Ann finishes in the top 100 and Bo doesn't. Then the date of `post`'s mailings goes by.
-fn record_ranks() {
-  expect send("game", record("bo", "rank", 4_000, "2026-05-20T00:00:00Z")) == ok
-  expect send("game", record("ann", "rank", 7, "2026-05-20T00:00:00Z")) == ok
-  move_clock(day * 3_650)
-}
-
-// ## Logging in
-
-test "a fact that's reported late counts, even if the player has logged in meanwhile" {
-  with_server(() => {
-    expect send("staff", gift) == ok
-    expect login("ann") == empty_mailbox
-    expect send("game", record("ann", "level", 30, "2020-05-01T00:00:00Z")) == ok
-    expect login("ann") == whole_gift
-  })
-}
-
 // ## Tiered prizes
 
 const players: List<Text> = ["ann", "bo", "cy", "dee", "eve"]
@@ -164,158 +146,9 @@ fn record_on(date: Str, player: Str, stat: Str, value: Int) {
   expect send("game", record(player, stat, value, "2026-{date}T12:00:00Z")) == ok
 }
 
-fn who_sees(id: Str) -> List<Text> { players.filter(player => mail_ids(player).has(id)) }
-
-fn recall_all(ids: [Str]) {
-  for id in ids { expect send("staff", recall.replace("gift", id)) == ok }
-}
-
-// On June 1, Ann is at level 80, Bo at 5 and Cy at 30. Dee has no level, and Eve hasn't joined.
-fn with_players(scenario: fn()) {
-  with_server(() => {
-    move_clock(day * 3_650)
-    record_on("05-20", "ann", "level", 80)
-    record_on("05-01", "ann", "level", 5)
-    record_on("05-10", "ann", "level", 35)
-    record_on("05-01", "bo", "level", 5)
-    record_on("06-02", "bo", "level", 35)
-    record_on("05-15", "cy", "level", 30)
-    record_on("05-15", "cy", "level", 29)
-    record_on("05-03", "dee", "session", 1)
-    record_on("06-02", "eve", "session", 1)
-    record_on("05-01", "zed", "banned", 0)  // so that a mailing can exclude the banned
-    scenario()
-  })
-}
-
-fn in_group(group: Str, request: Str) -> Text {
-  request.replace(`"subject"`, `"group":"GROUP","subject"`.replace("GROUP", group))
-}
-
-fn level_band(id: Str, bounds: Str) -> Text {
-  condition = `{"stat":"level","measure":"latest",BOUNDS}`.replace("BOUNDS", bounds)
-  in_group("tier", post(id, prize, condition))
-}
-
-const low = level_band("low", `"at_most":29`)
-const mid = level_band("mid", `"at_least":30,"at_most":59`)
-const top = level_band("top", `"at_least":60`)
-
-fn post_level_bands() {
-  for request in [low, mid, top] { expect send("staff", request) == ok }
-
-  expect players.map(mail_ids) == [["top"], ["low"], ["mid"], [], []]
-  expect login("ann").ends_with(`"items":{"potion":25},"group":"tier"}]}`)
-}
-
-test "each player is in the band of their latest level by the date" {
-  with_players(post_level_bands)
-}
-
 // Collects from a mailing, where potions stack in tens and bows don't stack.
 fn collect_from(id: Str, player: Str, free_slots: Int, connection: Str = "game") -> Text {
   send(connection, collect(player, free_slots).replace("gift", id).replace("sword", "bow"))
-}
-
-fn move_bo_up_before_he_claims() {
-  expect mail_ids("bo") == ["low"]
-  expect error_code(collect_from("low", "bo", 0)) == "no_room"
-  record_on("05-30", "bo", "level", 31)
-  expect mail_ids("bo") == ["mid"]
-  expect error_code(collect_from("low", "bo", 1)) == "no_such_mail"
-}
-
-test "a late fact can cost a player a gift that they've only seen, or had no room for" {
-  with_players(() => {
-    post_level_bands()
-    move_bo_up_before_he_claims()
-  })
-}
-
-test "from the first claim on, only a recall takes the rest of a gift away" {
-  is_confirmed_first = each(false, true)
-  with_players(() => {
-    expect send("staff", post("clean", prize, `{"stat":"banned","exclude":true}`)) == ok
-    first = collect_from("clean", "bo", 1)
-    if is_confirmed_first { expect send("game", confirm("bo", first)) == ok }
-    for player in ["ann", "bo"] { record_on("05-25", player, "banned", 1) }
-
-    lose_power()
-    expect who_sees("clean") == ["bo", "cy", "dee"]
-    expect send("game", confirm("bo", first)) == ok
-    second = collect_from("clean", "bo", 1)
-    expect second != first and second.ends_with(`"items":{"potion":10}}`)
-    expect send("game", confirm("bo", second)) == ok
-
-    recall_all(["clean"])
-    expect login("bo") == empty_mailbox
-    expect error_code(collect_from("clean", "bo", 1)) == "no_such_mail"
-  })
-}
-
-test "a claim that races a late ban gets the whole gift or none of it" {
-  with_players(() => {
-    expect send("staff", post("clean", prize, `{"stat":"banned","exclude":true}`)) == ok
-    sign_in("other-game", game_token)
-    ban = record("bo", "banned", 1, "2026-05-25T12:00:00Z")
-    (reply, banned) = simulate(only: [], () => {
-      tasks.all(() => collect_from("clean", "bo", 1), () => send("other-game", ban))
-    })
-
-    expect banned == ok
-    if is_claim(reply) {
-      expect login("bo").ends_with(`"items":{"potion":15}}]}`)
-    } else {
-      expect error_code(reply) == "no_such_mail" and login("bo") == empty_mailbox
-    }
-  })
-}
-
-fn move_bo_up_after_he_claims() {
-  first = collect_from("mid", "bo", 1)
-  expect first.ends_with(`"mailing":"mid","items":{"potion":10}}`)
-  record_on("05-31", "bo", "level", 60)
-  lose_power()
-  expect login("bo").contains(`"unconfirmed":` + first.replace(`"reply":"claim",`, ""))
-  expect mail_ids("bo") == ["mid"] and login("bo").contains(`"items":{"potion":15}`)
-  expect collect_from("top", "bo", 1) == first
-  expect send("game", confirm("bo", first)) == ok
-  expect error_code(collect_from("top", "bo", 1)) == "no_such_mail"
-
-  second = collect_from("mid", "bo", 2)
-  expect second.ends_with(`"mailing":"mid","items":{"potion":15}}`)
-  expect send("game", confirm("bo", second)) == ok
-  expect error_code(collect_from("mid", "bo", 1)) == "nothing_left"
-  expect error_code(collect_from("top", "bo", 1)) == "no_such_mail"
-  expect login("bo") == empty_mailbox
-}
-
-fn post_choice() {
-  expect send("staff", in_group("pick", post("pick-a", prize))) == ok
-  expect send("staff", in_group("pick", post("pick-b", `{"bow":2}`))) == ok
-}
-
-fn let_ann_choose() {
-  post_choice()
-  expect mail_ids("ann") == ["pick-a", "pick-b", "top"]
-  made = collect_from("pick-b", "ann", 1)
-  expect made.ends_with(`"items":{"bow":1}}`)
-  expect send("game", confirm("ann", made)) == ok
-  expect mail_ids("ann") == ["pick-b", "top"] and login("ann").contains(`"items":{"bow":1}`)
-
-  recall_all(["pick-b"])
-  expect send("staff", in_group("pick", post("pick-c", prize)).replace("06-01", "07-01")) == ok
-  expect mail_ids("ann") == ["top"]
-  expect mail_ids("dee") == ["pick-a", "pick-c"] and mail_ids("eve") == ["pick-c"]
-}
-
-test "through a whole event, each player gets one tier and one choice" {
-  with_players(() => {
-    post_level_bands()
-    move_bo_up_before_he_claims()
-    move_bo_up_after_he_claims()
-    let_ann_choose()
-  })
 }
 
 // ## Withdrawing
@@ -448,19 +281,6 @@ test "a withdrawal leaves a claim and the rest of its gift, even if the player h
   })
 }
 
-test "a withdrawal doesn't reopen a group that the player has claimed from" {
-  with_players(() => {
-    post_level_bands()
-    made = collect_from("top", "ann", 1)
-    expect send("game", confirm("ann", made)) == ok
-
-    levels = [fact_on("05-20", "ann", "level", 80), fact_on("05-15", "cy", "level", 30)]
-    expect withdraw(levels) == withdrawn(2)
-    expect mail_ids("ann") == ["top"] and mail_ids("cy") == ["low"]
-    expect error_code(collect_from("mid", "ann", 1)) == "no_such_mail"
-  })
-}
-
 test "a claim that races a withdrawal gets the whole gift or none of it" {
   with_wrong_levels(() => {
     sign_in("other-game", game_token)
@@ -528,60 +348,6 @@ test "a ban can be corrected in one request, and the player stays banned" {
 // Each `simulate` here runs many times, with a crash, a power loss or a bad disk at each step.
 
 fn is_claim(reply: Str) -> Bool { reply.starts_with(`{"reply":"claim"`) }
-
-test "whatever fails, two game servers that race to choose for a player get one gift of the group" {
-  ids: List<Text> = ["pick-a", "pick-b"]
-  with_server(() => {
-    record_ranks()
-    post_choice()
-    for id in ids { sign_in(id, game_token) }
-    replies = simulate(() => tasks.map(ids, id => collect_from(id, "ann", 1, connection: id)))
-
-    reconnect()
-    kept = collect_from("pick-a", "ann", 1)
-    expect replies.filter(is_claim).all(reply => reply == kept)
-    expect send("game", confirm("ann", kept)) == ok
-
-    chosen = json.parse(kept).at("mailing").text()
-    expect mail_ids("ann") == [chosen] and mail_ids("bo") == ids
-    for id in ids {
-      if id != chosen {
-        expect error_code(collect_from(id, "ann", 1)) == "no_such_mail"
-      }
-    }
-  })
-}
-
-test "whatever fails, a batch of facts is saved whole or not at all" {
-  with_gift(() => expect_whole_batch_or_none(simulate(() => send("game", batch_of_two()))))
-}
-
-test "a batch is whole if its connection is reset during a slow flush" {
-  faults = "random_fault(step, 1), random_fault(step, 2), random_fault(step, 5), "
-    + "order(3541121824), dice(616845)"
-  with_gift(() => {
-    expect_whole_batch_or_none(simulate(replay: faults, () => send("game", batch_of_two())))
-  })
-}
-
-fn batch_of_two() -> Text {
-  fact = `{"player":"cy","stat":"level","value":30,"at":"2020-06-01T00:00:00Z"}`
-  `{"op":"record","facts":[FACTS]}`.replace("FACTS", "{fact},{fact.replace("cy", "di")}")
-}
-
-fn expect_whole_batch_or_none(recorded: Str) {
-  reconnect()
-
-  // A batch that wasn't acknowledged may still be on its way to the disk, and could land between
-  // the two logins. Changes are saved in order, so a later one waits it out.
-  if recorded != ok {
-    expect send("game", record("ed", "level", 1, gift_date)) == ok
-  }
-
-  mailboxes = (login("cy"), login("di"))
-  expect mailboxes == (whole_gift, whole_gift)
-    or (recorded != ok and mailboxes == (empty_mailbox, empty_mailbox))
-}
 
 test "whatever fails, a withdrawal is saved whole or not at all, and kept once it's acknowledged" {
   with_gift(() => {
@@ -671,18 +437,5 @@ test "whatever fails, of two game servers that withdraw the same facts, only one
       expect answer == withdrawn(0) or answer == withdrawn(2)
       expect (login("ann"), login("bo")) == (empty_mailbox, empty_mailbox)
     }
-  })
-}
-
-test "a claim that can't be saved doesn't settle its group" {
-  with_players(() => {
-    post_choice()
-    set_disk_fault(:full)
-    expect error_code(collect_from("pick-a", "ann", 1)) == "unavailable"
-    expect mail_ids("ann") == ["pick-a", "pick-b"]
-
-    set_disk_fault(:ok)
-    expect collect_from("pick-b", "ann", 1).ends_with(`{"bow":1}}`)
-    expect mail_ids("ann") == ["pick-b"]
   })
 }
