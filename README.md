@@ -301,7 +301,7 @@ passing that check. That ids differ between players rests on the library.
   the same reply whatever they resemble. How long a reply takes isn't tested.
 - That acknowledged writes survive crashes and disk faults, that a batch or a correction is saved
   whole or not at all, that nobody is judged on half of one, and that game servers can race
-  (src/main.tests and test/corrections.py).
+  (src/scenes/ and test/corrections.py).
 - That data from before measures, exclusions, groups and withdrawals keeps its meaning
   (test/old_data.py), and that the stats in older data are all found (test/old_stats.py).
 - That the later start above refuses to run without its data (test/restarting.py).
