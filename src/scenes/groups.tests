@@ -2,14 +2,16 @@
 import json
 import tasks
 import server/scenarios { set_disk_fault }
-import ../main { game, game_token, lose_power, mail_ids, reconnect, send, sign_in, staff }
+import ../main {
+  game, game_token, lose_power, mail_ids, reconnect, send, sign_in, staff, with_server,
+}
 import ./support/replies {
   empty_mailbox, error_code, is_claim, is_claim_of, ok, shows_unconfirmed, withdrawn,
 }
 import ./support/requests {
   collect, confirm, fact, login, noon, post, potions, recall, record, withdraw,
 }
-import ./support/setups { players, with_players }
+import ./support/setups { players, record_one_by_one, with_players }
 
 with scenarios
 
@@ -129,9 +131,11 @@ test "a choice stays settled if its mailing is recalled, or another joins the gr
 
 // ## Failures
 
+// This has a setup of its own, since `with_players` leaves it fewer points at which to fail.
 test "whatever fails, two game servers that race to choose for a player get one gift of the group" {
   ids: List<Text> = ["pick-a", "pick-b"]
-  with_players(() => {
+  with_server(() => {
+    record_one_by_one([fact("bo", "rank", 4_000), fact("ann", "rank", 7)])
     post_choice()
     for id in ids { sign_in(id, game_token) }
     replies = simulate(() => tasks.map(ids, id => send(id, collect("ann", id))))
