@@ -1,21 +1,63 @@
 # Player reward mailboxes
 
-A TCP server that stores one gift for millions of players. Staff post a mailing with a date and
-conditions. Game servers report what players have done, ask for a player's mail at login, collect
-what fits the inventory, and confirm once they've granted it. Leftovers stay in the mailbox until
-staff recall them. NOTES.md has the rules.
+This is a TCP server for a game publisher who sends gifts to millions of players, such as
+compensation after an outage or a prize after an event. Staff post one *mailing*, with items, a date
+and conditions. Game servers record *facts* about what each player has done, and the server judges
+those at login to see whose mailbox has the gift. A game server then collects the part that fits the
+player's inventory, which makes a *claim*, and confirms the claim once it has granted the items.
+Leftovers stay in the mailbox until they're collected or staff recall them.
 
-## Running it
+It's proved that a player never claims more than a mailing granted, that an unconfirmed claim is
+repeated unchanged, and that facts dated after a mailing's date don't affect who qualifies.
+Surviving a crash, and reading and writing JSON, are only tested. "What's proved" and "What's only
+tested" below have the full lists, and NOTES.md has the rules that must always hold.
+
+## Sending a first gift
+Build the server, give it a token for staff and one for game servers, and start it. This very first
+start creates the folder `data`:
+
     stet build
     export STAFF_TOKENS=sam:staff-0123456789abcdef GAME_TOKENS=eu1:game-0123456789abcdef
-
-Each variable is a list of `name:token` pairs, separated by commas. Make real tokens from 16 random
-bytes. There's no TLS, so keep the server on a private network. The data goes in the folder that
-`DATA` names, or in `data`. The very first start creates it:
-
     tmp/main --listen 127.0.0.1:9000
 
-**Use `DATA_THERE=1` for every later start,** including any by a script or a service:
+Once it says that it's listening, paste this into another bash shell:
+
+    exec 3<> /dev/tcp/127.0.0.1/9000 4<> /dev/tcp/127.0.0.1/9000
+    staff() { echo "$1" >&3; head -n 1 <&3; }
+    game() { echo "$1" >&4; head -n 1 <&4; }
+    staff '{"op":"hello","token":"staff-0123456789abcdef"}'
+    game '{"op":"hello","token":"game-0123456789abcdef"}'
+
+    staff '{"op":"post","id":"outage","subject":"Sorry!","items":{"potion":25},"as_of":"2026-06-01T00:00:00Z","conditions":[{"stat":"level","at_least":30}]}'
+    game '{"op":"record","facts":[{"player":"ann","stat":"level","value":31,"at":"2026-05-20T18:00:00Z"}]}'
+    game '{"op":"login","player":"ann"}'
+
+    claim=$(game '{"op":"collect","player":"ann","mailing":"outage","key":"eu1-7f3a9c","inventory":{"free_slots":2,"stacks":{"potion":{"stack_size":10}}}}')
+    echo "$claim"
+    id=$(echo "$claim" | cut -d '"' -f 8)
+    game '{"op":"confirm","player":"ann","id":"'"$id"'"}'
+    game '{"op":"login","player":"ann"}'
+
+Both sides sign in, and staff post 25 potions for everyone who had reached level 30 by June 1. Ann
+had, so her login shows the gift. Her two free slots hold 20 potions, so the game server claims
+those and confirms the claim, and 5 stay in her mailbox. It prints these replies, in which the
+claim's id is different each time:
+
+    {"reply":"ok"}
+    {"reply":"ok"}
+    {"reply":"ok"}
+    {"reply":"ok"}
+    {"reply":"mailbox","mail":[{"id":"outage","subject":"Sorry!","body":"","items":{"potion":25}}]}
+    {"reply":"claim","id":"…","mailing":"outage","items":{"potion":20}}
+    {"reply":"ok"}
+    {"reply":"mailbox","mail":[{"id":"outage","subject":"Sorry!","body":"","items":{"potion":5}}]}
+
+## Running it for real
+`STAFF_TOKENS` and `GAME_TOKENS` are lists of `name:token` pairs, separated by commas. Make real
+tokens from 16 random bytes. There's no TLS, so keep the server on a private network. The data goes
+in the folder that `DATA` names, or in `data`.
+
+**Use `DATA_THERE=1` for every start but the very first,** including any by a script or a service:
 
     DATA_THERE=1 tmp/main --listen 127.0.0.1:9000
 
@@ -27,29 +69,35 @@ gifts a second time.
 **After an older backup is restored, or the end of the log is lost, forgotten claims can be granted
 again.** The server starts on whatever data it finds. Gifts that were claimed since are back in the
 players' mailboxes, and their new claims have new ids, so a game server can't tell that they're
-repeats.
+repeats. Forgotten claims no longer settle their groups or use up their keys, and a forgotten recall
+is undone.
 
-An older build's data opens as it is. The first start on data from before `unknown_stat` reads every
-fact once, to find the stats, and listens only after that. Take a backup first if you may want to go
-back, since an older build refuses the data from then on.
+### Upgrading
+Take a backup, stop the server, and start the new build on the same folder with `DATA_THERE=1`. Any
+older build's data opens as it is. You need the backup to go back, since an older build may refuse
+the data from then on.
 
-In another bash shell, this posts a gift and collects the part that fits in two slots:
+The server keeps a list of the stats that have been recorded, to catch misspelled ones. Early builds
+didn't. You needn't know which build wrote your data, since the server sees whether the list is
+missing. If it is:
+- That start reads every fact once to make the list, and listens only afterward. It takes about a
+  second for each million facts, and goes on from where it was if it's stopped.
+- A build that doesn't keep the list refuses the data from then on.
+- A stat whose facts had all been withdrawn by then left no trace, so it counts as never recorded.
+- Mailings that were already posted aren't checked. One with a misspelled stat stays open until
+  staff recall it.
 
-    exec 3<> /dev/tcp/127.0.0.1/9000 4<> /dev/tcp/127.0.0.1/9000
-    staff() { echo "$1" >&3; head -n 1 <&3; }
-    game() { echo "$1" >&4; head -n 1 <&4; }
-
-    staff '{"op":"hello","token":"staff-0123456789abcdef"}'
-    staff '{"op":"post","id":"outage","subject":"Sorry!","items":{"potion":25},"as_of":"2026-06-01T00:00:00Z","conditions":[{"stat":"level","at_least":30}]}'
-    game '{"op":"hello","token":"game-0123456789abcdef"}'
-    game '{"op":"record","facts":[{"player":"ann","stat":"level","value":31,"at":"2026-05-20T18:00:00Z"}]}'
-    game '{"op":"collect","player":"ann","mailing":"outage","key":"eu1-7f3a9c","inventory":{"free_slots":2,"stacks":{"potion":{"stack_size":10}}}}'
-    game '{"op":"login","player":"ann"}'
-
-The last two replies are like these:
-
-    {"reply":"claim","id":"…","mailing":"outage","items":{"potion":20}}
-    {"reply":"mailbox","unconfirmed":{"id":"…","mailing":"outage","items":{"potion":20}},"mail":[{"id":"outage","subject":"Sorry!","body":"","items":{"potion":5}}]}
+### Exit codes
+| Code | Meaning |
+|-|-|
+| 0 | It shut down cleanly, after SIGTERM or Ctrl-C. |
+| 1 | It couldn't listen on the address, or it failed in a way that has no other code. |
+| 2 | A flag or a variable is missing or wrong, both roles share a token, `DATA_THERE=1` found no data, or this build can't keep what a newer one saved. |
+| 3 | Another process has the data open, or the data is older than its last backup. |
+| 4 | The data is damaged. |
+| 101 | It panicked outside any request, which is a bug. |
+| 102 | It ran out of memory. |
+| 143 | A shutdown interrupted a write. |
 
 ## The protocol
 Each request and each reply is one line of JSON. The first request has to be `hello`. A write is on
@@ -71,8 +119,10 @@ are optional.
 
 Times are RFC 3339. Lists come in pages of 50, in order of id. If a reply has `next`, send that as
 `after` to get the following page. Only `after` may be `null`, which asks for the first page. A
-`null` in any other field gets `bad_request`.
+`null` in any other field gets `bad_request`. A mailing leaves a player's `mail` once they've
+claimed all of it.
 
+### Who gets a gift
 **Conditions.** A player is eligible if they have a fact dated no later than `as_of`, and pass every
 condition. A mailing whose `as_of` is still to come stays hidden until then. A condition has a
 `stat`, and optionally `measure`, `at_least`, `at_most`, `since` and `exclude`. It looks at the
@@ -86,8 +136,8 @@ player's facts about that stat from `since` to `as_of`, and is met if their meas
 | `total` | the exact sum of the values, in which a repeated fact counts once | 0 |
 
 A player passes a condition by meeting it. With `"exclude":true`, those who meet it are left out,
-and all others pass. An empty range of values or times gets `impossible`, even in an exclusion.
-`list` leaves out a `measure` or an `exclude` that has its default.
+and all others pass. An empty range of values or times gets `impossible`, whatever the measure, and
+even in an exclusion. `list` leaves out a `measure` or an `exclude` that has its default.
 
 | For players who | Write |
 |-|-|
@@ -99,6 +149,8 @@ and all others pass. An empty range of values or times gets `impossible`, even i
 | had never been banned | `{"stat":"banned","at_least":1,"exclude":true}` |
 
 Report `points` as each amount that's earned, and `banned` as 1 for a ban and 0 when it's lifted.
+Without a `measure`, `{"stat":"level","at_most":9}` rewards every veteran who was once reported at
+level 9 or below.
 
 **Misspelled stats.** A new mailing gets `unknown_stat` if an exclusion, or a `total` whose range
 includes 0, names a stat that has never been recorded. That error also has `stats`, which lists
@@ -115,6 +167,10 @@ exclusion with no `at_least` leaves out a player with a 0 too.
 facts that are stored at that moment. So a late report can cost them a gift that they've seen, if it
 has a `latest`, a `total` or an exclusion. From the first claim on, confirmed or not, the rest of
 the gift stays until it's collected or recalled.
+
+**A late fact can give one prize to two players.** If Ann claims from a prize for first place, and a
+late report then puts Bo first, they both have it. Nothing makes a mailing wait for late reports, so
+post such a prize only once they're all in.
 
 **Correcting a fact.** `withdraw` removes each listed fact that its player has with the same stat,
 time and value, in whatever time zone it's written. It passes over the others. `count` is how many
@@ -134,10 +190,10 @@ that they begin.
 new one. Take it out of every queue or log that might be sent again, and wait for any `record` that
 has it to be answered, before you withdraw it.
 
-The player's mail is then as if the fact had never been reported, even for mailings that are already
-posted. A gift that it won them leaves their mailbox, and one that it cost them comes back. **But a
-withdrawal undoes no claim.** An unconfirmed claim is still repeated, the rest of a gift that
-they've claimed from stays, and a group that they've claimed from stays settled.
+After a withdrawal, the player's mail is as if the fact had never been reported, even for mailings
+that are already posted. A gift that it won them leaves their mailbox, and one that it cost them
+comes back. **But a withdrawal undoes no claim.** An unconfirmed claim is still repeated, the rest
+of a gift that they've claimed from stays, and a group that they've claimed from stays settled.
 
 **Groups.** A player can claim from only one mailing of a `group`, which is a name that has nothing
 to do with mailing ids. Until they do, `login` shows each one that they qualify for, so a group can
@@ -146,7 +202,8 @@ also offer a choice of gifts. Each entry in `mail` has `id`, `subject`, `body`, 
 
 The first claim, confirmed or not, settles the group for good. Its other mailings leave that
 player's mailbox, and get `no_such_mail`. That includes those posted later, and stays so if the
-chosen one is recalled, so give each event a new group.
+chosen one is recalled, so give each event a new group. It also means that a player who has begun a
+gift gets nothing from a mended mailing that replaces it in the same group.
 
 For level bands, post one mailing for each. The group stops a late fact from winning a player a
 second band:
@@ -155,8 +212,12 @@ second band:
     {"op":"post","id":"mid","group":"june-tier",…,"conditions":[{"stat":"level","measure":"latest","at_least":30,"at_most":59}]}
     {"op":"post","id":"top","group":"june-tier",…,"conditions":[{"stat":"level","measure":"latest","at_least":60}]}
 
-**Reposting.** A post with an id that's in use changes nothing. It gets the first of these that
-applies:
+**A wrong clock can settle a group for good.** If the server's clock is fast, a player can claim
+from a mailing before its date. Once the clock is put right, the rest of that gift is hidden until
+the date, and the group's other gifts are still gone.
+
+### Posting again
+A post with an id that's in use changes nothing. It gets the first of these that applies:
 1. `id_in_use`, if it differs in anything but the order of its items. Spelling out a default is no
    difference.
 2. `recalled`, if the mailing has been recalled. It stays recalled.
@@ -164,6 +225,7 @@ applies:
    order, so don't send it again under another id.
 4. `ok`.
 
+### Collecting
 **Inventories.** An inventory has `free_slots` and `stacks`, which gives each item's `stack_size`,
 and optionally the `room` that's left in its partly used stacks. Items take the free slots in the
 mailing's order. One that isn't listed stays in the mailbox. For a currency that takes no slot, give
@@ -184,10 +246,7 @@ key gets `key_used` and changes nothing, whatever the mailing or inventory.
 Without a key, a copy that arrives after its claim was confirmed makes a new claim on the leftovers,
 for slots that may have been filled since.
 
-**Errors** are `{"reply":"error","code":"…","message":"…"}`. The codes in src/refusal.stet mean that
-nothing changed. After `unavailable` or no reply, a write may have been saved, so send it again.
-`unauthorized`, `bad_request`, `too_long` and `busy` close the connection.
-
+### Limits
 **Full histories.** A batch that would take anyone past the limit on facts is refused whole, with
 `history_full`. That error also has `players`, which lists just those players, once each, in order
 of id. Send the batch again without their facts. A fact that's already stored, or repeated within
@@ -195,17 +254,50 @@ the batch, counts once. A withdrawn fact doesn't count, so withdrawing one makes
 such as a ban. For a `withdraw` with a `record`, the limit applies to the result. If that's refused,
 it withdraws nothing, so send it again with those players left out of both lists.
 
-**Limits.** Names are 1 to 64 printable ASCII characters with no spaces. A mailing has a subject of
+**Sizes.** Names are 1 to 64 printable ASCII characters with no spaces. A mailing has a subject of
 up to 256 bytes, a body of up to 4,096, up to 8 conditions, and 1 to 64 items with counts up to
 10^12. There can be 1,000 mailings that aren't recalled, 100,000 facts for each player, 1,000 facts
-in each list of a request, and 1 MiB in a line.
+in each list of a request, and 1 MiB in a line, or 1,024 bytes in the first line.
+
+### Error codes
+An error is `{"reply":"error","code":"…","message":"…"}`. These refusals change nothing, and
+leave the connection open:
+
+| `code` | From | Meaning |
+|-|-|-|
+| `forbidden` | any request | The token's role can't send this request. |
+| `id_in_use` | `post` | A different mailing has this id. |
+| `recalled` | `post` | This mailing has been recalled, and it stays recalled. |
+| `order_differs` | `post` | This mailing is already posted, with its items in another order. |
+| `impossible` | `post` | A condition has an empty range of values or times. |
+| `unknown_stat` | `post` | The stats in the error's `stats` have never been recorded, and may be misspelled. |
+| `too_many_open` | `post` | There are already 1,000 open mailings. They don't expire, so recall an old one. |
+| `no_such_mailing` | `recall` | No mailing has this id. |
+| `history_full` | `record`, `withdraw` | The players in the error's `players` would have too many facts. |
+| `key_used` | `collect` | A request with this key has already been answered with a claim. |
+| `no_such_mail` | `collect` | The mailing doesn't exist, or it isn't offered to this player. |
+| `nothing_left` | `collect` | The player has claimed all of this gift. |
+| `no_room` | `collect` | Nothing that's left of this gift fits the inventory. |
+| `no_such_claim` | `confirm` | The player has no claim with this id. |
+
+These change nothing, and close the connection:
+
+| `code` | Meaning |
+|-|-|
+| `unauthorized` | The first line wasn't a `hello` with a valid token. |
+| `bad_request` | The line isn't a request, or a field is missing, unknown or outside its limits. |
+| `too_long` | The line is over its limit. |
+| `busy` | The server has no room for the connection, or this address has sent too many wrong tokens. |
+
+The last code is `unavailable`, which means that the store failed, as it does on a full disk.
+**After `unavailable` or no reply, a write may have been saved, so send it again.**
 
 ## What's proved
 A gift is *offered* to a player if it isn't recalled, its date has come, they haven't claimed from
 another mailing of its group, and either their stored facts qualify them or they've claimed from it
 before.
 
-Of every change that the server can save (src/state/safeguards.stet):
+These hold for every change that the server can save (src/state/safeguards.stet):
 - A player's claims on a mailing never add up to more than it granted. What's left for them goes
   down only by what a new claim holds, and never goes back up. No claim is empty.
 - A claim keeps its id and contents until it's confirmed. Only a claim that was made can be
@@ -225,7 +317,7 @@ Of every change that the server can save (src/state/safeguards.stet):
 The rules behind all but the last two are also checked as the server runs, before each change is
 saved.
 
-Of each request (src/state/, src/inventory.stet and src/eligibility.stet):
+These hold for each request (src/state/, src/inventory.stet and src/eligibility.stet):
 - **`post`** succeeds only if the mailing is then open just as it was given, with its items in that
   order. A repost gets the answer that's listed above. A new mailing is refused just when a
   condition has an empty range, it has unknown stats, or 1,000 are open. `unknown_stat` names
@@ -262,8 +354,10 @@ Of each request (src/state/, src/inventory.stet and src/eligibility.stet):
   qualifies. Adding facts disqualifies nobody from a mailing whose conditions use only `any` and
   exclude nobody.
 
-Of who may do what (src/access.stet, src/talk.stet, src/commands.stet and src/main.stet):
-- A request runs only on a connection that has signed in, and only in its token's role.
+These say who may do what (src/access.stet, src/talk.stet, src/commands.stet, src/main.stet and
+package.stet):
+- A request runs only on a connection that has signed in, and only in its token's role. A
+  connection has no other way to read or change the data.
 - Only staff post, recall and list. Only game servers record, withdraw, log in, collect and confirm.
 - A request runs with its own fields, and a login with the server's time, in whole milliseconds.
 - A request makes at most one change, or else reads one version of the data.
@@ -287,28 +381,31 @@ is checked on every claim, and a repeat would panic. It's proved that no claim i
 passing that check. That ids differ between players rests on the library.
 
 ## What's only tested
-- The JSON of requests and replies, the limits on their sizes, and that a recall makes room for
-  another mailing.
-- That a refused batch fits once the named players' facts are left out.
-- That a withdrawal makes room in a full history, even for its own `record`, and that its times
-  match in any time zone.
-- That a `null` is refused in every field but `after` (src/protocol.tests).
-- What `list` returns.
-- That `collect` isn't given an earlier time than `login`, so that a gift can be collected as soon
-  as it's listed.
-- That each variable's tokens get that variable's role, and that a valid token is accepted.
-- That a game server's replies don't give away a mailing before its date, and that wrong tokens get
-  the same reply whatever they resemble. How long a reply takes isn't tested.
-- That acknowledged writes survive crashes and disk faults, that a batch or a correction is saved
-  whole or not at all, that nobody is judged on half of one, and that game servers can race
-  (src/scenes/ and test/corrections.py).
-- That data from before measures, exclusions, groups and withdrawals keeps its meaning
-  (test/old_data.py), and that the stats in older data are all found (test/old_stats.py).
-- That the later start above refuses to run without its data (test/restarting.py).
-- That the memory setting below serves full histories (test/memory.py).
-- Whole sequences of requests, against a plain model (src/model.tests).
-- The largest requests (test/largest.py), full histories (test/full_histories.py), and two million
-  players (slow/millions.py).
+Tests cover each of these, and no proof does:
+- Requests and replies are the JSON that's described above, within the limits on their sizes, and
+  `list` returns the mailings. A `null` is refused in every field but `after` (src/protocol.tests).
+- A recall makes room for another mailing.
+- A refused batch fits once the named players' facts are left out.
+- A withdrawal makes room in a full history, even for its own `record`, and its times match in any
+  time zone.
+- `collect` isn't given an earlier time than `login`, so a gift can be collected as soon as it's
+  listed.
+- Each variable's tokens get that variable's role, and a valid token is accepted.
+- A game server's replies don't give away a mailing before its date, and wrong tokens get the same
+  reply whatever they resemble. How long a reply takes isn't tested.
+- Acknowledged writes survive crashes and disk faults. A batch or a correction is saved whole or not
+  at all, nobody is judged on half of one, and game servers can race (src/scenes/ and
+  test/corrections.py).
+- Data from before measures, exclusions, groups and withdrawals keeps its meaning
+  (test/old_data.py), and the stats in older data are all found (test/old_stats.py).
+- The first example above runs as it's shown (test/first_gift.py), and the later start refuses to
+  run without its data (test/restarting.py).
+- The memory setting below serves full histories (test/memory.py).
+- Whole sequences of requests agree with a plain model (src/model.tests).
+- The server handles the largest requests (test/largest.py), full histories
+  (test/full_histories.py) and two million players (slow/millions.py).
+
+The tests see the exit codes 0, 2 and 3. The others come from the libraries, and aren't tested here.
 
 ## Speed
 With two million players of two facts each, on four cores shared with the clients, it handled about
@@ -319,12 +416,13 @@ takes about 2 ms for each 10,000 facts, and other writes wait while a collection
 of 100,000 facts, a login can take 2 s if 1,000 mailings with eight conditions each are open, or 5 s
 if those all use `latest` or `total`.
 
+**A recall waits behind the collections that are ahead of it,** and they can still claim the gift.
+Behind 500 at once on a full history, one took 27 s.
+
 Recalled mailings cost a login nothing, which was measured with 21,000 in one group. An open one
 with a `latest`, a `total` or an exclusion costs about 2 µs more if the player doesn't qualify,
 since they may have claimed from it before. For a player who has ever had a fact withdrawn, that
 goes for every open mailing. Withdrawing 1,000 facts takes about 20 ms.
-
-The first start on an older build's data takes about a second for each million facts.
 
 ## Memory
 On a full history, each login or collection in progress holds about 35 MB if the player's and the

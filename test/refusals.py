@@ -1,5 +1,6 @@
 #!/usr/bin/env python3
 """Provokes each refusal, and checks its whole reply, since clients match on these."""
+from support import readme
 from support.harness import Game, Staff, server
 from support.samples import MAX_FACTS, MAX_MAILINGS, fact, inventory
 
@@ -7,6 +8,7 @@ from support.samples import MAX_FACTS, MAX_MAILINGS, fact, inventory
 def expect(reply, code, message, **details):
     wanted = {"reply": "error", "code": code, "message": message} | details
     assert list(reply.items()) == list(wanted.items()), reply
+    assert f"| `{code}` |" in readme.TEXT, f"README.md doesn't list {code}"
 
 
 with server():
