@@ -37,6 +37,7 @@ fn listen(address: net.Address, tokens: Tokens) {
   // A connection reaches the store only through `respond`, which checks its role.
   claim never uses saved_state.Database.change except [commands.respond]
   claim never uses saved_state.Database.state except [commands.respond]
+  claim never uses saved_state.Store except [commands.respond]
 
   has_listened = listener.serve(
     address.host,
