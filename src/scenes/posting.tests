@@ -1,15 +1,14 @@
 // Posting a mailing, posting it again and listing it.
-import json
 import tasks
 import server/scenarios { write_bytes }
 import ../main {
   game, lose_power, mail_ids, reconnect, send, sign_in, staff, staff_token, with_server,
 }
 import ./support/replies {
-  empty_mailbox, error_code, error_message, is_claim_of, no_mailings, ok, shows_unconfirmed,
+  error_code, error_message, is_claim_of, no_mailings, ok, shows_unconfirmed,
 }
-import ./support/requests { collect, list, login, post, potions, recall, record, with_member }
-import ./support/setups { gift, gift_items, gift_listing, level_30, rival_gift, with_gift }
+import ./support/requests { collect, list, login, post, potions, recall, with_member }
+import ./support/setups { gift, gift_items, gift_listing, rival_gift, with_gift }
 
 with scenarios
 
